@@ -1,0 +1,85 @@
+// Groupings of numbered items, and the measure of how much they disagree.
+
+// For each item, the number of its pile, or none if the item was left out.
+pub type Grouping = List<Size?>
+
+// Whether both groupings include items i and j, and just one of them puts the two together.
+pub spec fn is_disputed(a: [Size?], b: [Size?], i: Int, j: Int) -> Bool {
+  is_shared(a, b, i) and is_shared(a, b, j) and (a[i] == a[j]) != (b[i] == b[j])
+}
+
+pub spec fn is_shared(a: [Size?], b: [Size?], item: Int) -> Bool {
+  0 <= item < a.size and item < b.size and a[item] is not none and b[item] is not none
+}
+
+// The number of pairs of items that two groupings disagree about.
+pub spec fn disputed_pairs(a: [Size?], b: [Size?]) -> Int {
+  range_list(0, a.size).sum(i => range_list(0, i).count(j => is_disputed(a, b, i, j)))
+}
+
+// What a consensus tries to keep low.
+pub spec fn total_disputed(sortings: [Grouping], grouping: [Size?]) -> Int {
+  sortings.sum(sorting => disputed_pairs(sorting, grouping))
+}
+
+// Counts the disputed pairs in one pass, without visiting each pair.
+pub fn disagreements(a: [Size?], b: [Size?]) -> Int {
+  require a.size == b.size
+  claim result == disputed_pairs(a, b)
+
+  var in_a = Map<Size, Int>(), in_b = Map<Size, Int>(), in_both = Map<(Size, Size), Int>()
+  var total = 0
+  for item in 0..a.size {
+    invariant total
+      == range_list(0, item).sum(i => range_list(0, i).count(j => is_disputed(a, b, i, j)))
+    invariant every p: Size {
+      (in_a.get(p) else 0) == range_list(0, item).count(j => is_shared(a, b, j) and a[j] == p)
+    }
+
+    invariant every q: Size {
+      (in_b.get(q) else 0) == range_list(0, item).count(j => is_shared(a, b, j) and b[j] == q)
+    }
+
+    invariant every key: (Size, Size) {
+      (in_both.get(key) else 0)
+        == range_list(0, item).count(j => is_shared(a, b, j) and a[j] == key.0 and b[j] == key.1)
+    }
+
+    pile_a = a[item] else continue
+    pile_b = b[item] else continue
+    proof disputes_of_item(a, b, item, pile_a, pile_b, item)
+
+    // The item is in dispute with each earlier one that shares just one of its two piles.
+    total += count_in(edit in_a, pile_a)
+      + count_in(edit in_b, pile_b)
+      - 2 * count_in(edit in_both, (pile_a, pile_b))
+  }
+
+  total
+}
+
+// Adds one to a key's count, and returns what the count was before.
+fn count_in<K: Key + Plain>(edit counts: Map<K, Int>, key: K) -> Int {
+  edit count = counts.get_or_insert(key, 0)
+  count += 1
+  count - 1
+}
+
+pub fn total_disagreements(sortings: [Grouping], grouping: [Size?]) -> Int {
+  claim result == total_disputed(sortings, grouping)
+
+  var total = 0
+  for sorting in sortings { total += disagreements(sorting, grouping) }
+  total
+}
+
+proof fn disputes_of_item(a: [Size?], b: [Size?], item: Int, p: Size, q: Size, end: Int) {
+  require is_shared(a, b, item), a[item] == p, b[item] == q, end >= 0
+  decreases end
+  claim range_list(0, end).count(j => is_disputed(a, b, item, j))
+    == range_list(0, end).count(j => is_shared(a, b, j) and a[j] == p)
+      + range_list(0, end).count(j => is_shared(a, b, j) and b[j] == q)
+      - 2 * range_list(0, end).count(j => is_shared(a, b, j) and a[j] == p and b[j] == q)
+
+  if end > 0 { disputes_of_item(a, b, item, p, q, end - 1) }
+}
