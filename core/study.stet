@@ -1,0 +1,81 @@
+// Checks the caller's sortings, and numbers their items and piles for the rest of the package.
+
+import ./grouping { Grouping }
+
+// One sorter's piles, or one clustering run's clusters. An item that's in no pile was omitted.
+pub data Sorting<Item: Owned> { sorter: Text, piles: List<List<Item>> }
+
+// Makes a sorting from pairs of an item and the name of its pile. The names aren't kept.
+pub fn from_labels<Item: Owned + Copy, Label: Key + Copy>(
+  sorter: Str,
+  labeled: [(Item, Label)],
+) -> Sorting<Item> {
+  piles = labeled.group_by(pair => pair.1).map((_, pairs) => pairs.map(pair => pair.0))
+  Sorting { sorter, piles }
+}
+
+// If a sorting lists an item twice, a pair could be both together and apart in it. If a sorter has
+// two sortings, a camp couldn't say which of them it holds.
+pub type Problem = repeated_item(sorter: Text, item: Text) | repeated_sorter(Text)
+
+Problem is Shown {
+  fn text(self) -> Text {
+    match self {
+      :repeated_item(sorter, item) => "{sorter} sorted {item} more than once"
+      :repeated_sorter(sorter) => "{sorter} has more than one sorting"
+    }
+  }
+}
+
+// An item's number is its position in `items`, which is sorted. sorters[s] made sortings[s].
+pub data Study<Item: Owned> { items: List<Item>, sorters: List<Text>, sortings: List<Grouping> }
+
+// A sorting in a form that can be ordered. The piles come first, so that a sorter's name only
+// decides between sortings that are the same.
+pub type Entry<Item: Owned> = (List<List<Item>>, Text)
+
+// Puts the sortings, their piles and their items in order. Everything else works from this, so
+// nothing else can depend on the order that they came in.
+pub fn in_order<Item: Owned + Copy + Ordered>(sortings: [Sorting<Item>]) -> List<Entry<Item>> {
+  sortings.map(sorting => entry_of(sorting)).sorted()
+}
+
+fn entry_of<Item: Owned + Copy + Ordered>(sorting: Sorting<Item>) -> Entry<Item> {
+  piles = sorting.piles.filter(pile => not pile.is_empty()).map(pile => pile.sorted())
+  (piles.sorted(), sorting.sorter)
+}
+
+pub fn numbered<Item: Owned + Copy + Ordered + Key + Shown>(entries: [Entry<Item>]) -> Study<Item> {
+  var known = Set<Item>()
+  for (piles, _) in entries {
+    for pile in piles { known.extend(pile) }
+  }
+
+  items = known.keys().sorted()
+  var seen = Set<Text>(), sorters = List<Text>(), sortings = List<Grouping>()
+  for (piles, sorter) in entries {
+    if not seen.add(sorter) { fail Problem.repeated_sorter(sorter) }
+    pile_of = pile_numbers(sorter, piles)
+
+    // With fewer than two items, a sorting says nothing about any pair.
+    if pile_of.size < 2 { continue }
+    sorters.push(sorter)
+    sortings.push(items.map(item => pile_of.get(item)))
+  }
+
+  Study { items, sorters, sortings }
+}
+
+fn pile_numbers<Item: Owned + Copy + Key + Shown>(
+  sorter: Str,
+  piles: [List<Item>],
+) -> Map<Item, Size> {
+  var pile_of = Map<Item, Size>()
+  for number, pile in piles {
+    for item in pile {
+      if pile_of.put(item, number) is not none { fail Problem.repeated_item(sorter, "{item}") }
+    }
+  }
+
+  pile_of
+}

@@ -1,0 +1,34 @@
+fn study_of(sortings: [Sorting<Text>]) -> Study<Text> { numbered(in_order(sortings)) }
+
+test "items and piles are numbered in order, and an omitted item has no pile" {
+  study = study_of([
+    Sorting { sorter: "Ann", piles: [["pear"], [], ["leek", "kale"]] },
+    Sorting { sorter: "Bo", piles: [["kale"], ["pear", "fig"]] },
+  ])
+
+  expect study.items == ["fig", "kale", "leek", "pear"]
+  expect study.sorters == ["Bo", "Ann"]
+  expect study.sortings == [[0, 1, none, 0], [none, 0, 0, 1]]
+}
+
+test "a sorting with no pair adds only its item" {
+  study =
+    study_of([Sorting { sorter: "Ann", piles: [["fig"]] }, Sorting { sorter: "Bo", piles: [] }])
+  expect study.items == ["fig"] and study.sortings.is_empty() and study.sorters.is_empty()
+}
+
+test "an item can't be sorted twice, in one pile or in two" {
+  repeated = Problem.repeated_item("Ann", "fig")
+  expect study_of([Sorting { sorter: "Ann", piles: [["fig", "fig"]] }]) fails repeated
+  expect study_of([Sorting { sorter: "Ann", piles: [["fig"], ["kale", "fig"]] }]) fails repeated
+  expect "{repeated}" == "Ann sorted fig more than once"
+}
+
+test "a sorter can't have two sortings" {
+  sorting = Sorting<Text> { sorter: "Ann", piles: [] }
+  expect study_of([sorting, sorting]) fails :repeated_sorter("Ann")
+}
+
+test "items with the same label share a pile" {
+  expect from_labels("run", [(1, "x"), (2, "y"), (3, "x")]).piles == [[1, 3], [2]]
+}
