@@ -3,6 +3,16 @@
 // For each item, the number of its pile, or none if the item was left out.
 pub type Grouping = List<Size?>
 
+// One more than the highest pile number.
+pub fn pile_count(grouping: [Size?]) -> Size {
+  var count = 0
+  for place in grouping {
+    if place is some(pile) { count = max(count, pile + 1) }
+  }
+
+  count
+}
+
 // Whether both groupings include items i and j, and just one of them puts the two together.
 pub spec fn is_disputed(a: [Size?], b: [Size?], i: Int, j: Int) -> Bool {
   is_shared(a, b, i) and is_shared(a, b, j) and (a[i] == a[j]) != (b[i] == b[j])

@@ -1,0 +1,107 @@
+// A grouping that's being rearranged.
+//
+// A table of all pairs would grow with the square of the items. The board keeps how many items each
+// pile shares with each group instead, which gives the same tallies.
+
+import ./grouping { Grouping }
+import ./tally { Tally }
+
+// The tally of every pair that has one of some items and one member of a group.
+pub data Link { group: Size, tally: Tally }
+
+// There's a group number for each item, though most of the groups are usually empty.
+pub type Board {
+  pub readonly sortings: [Grouping],
+  pub readonly group_of: Grouping,  // An item that's off the board has none.
+  pub readonly inside: Tally,       // This covers every pair that shares a group.
+  sizes: List<Int>,
+  overlaps: List<List<Map<Size, Int>>>,  // By sorting, pile and group, with no zeros.
+  included: List<Int>,  // By group and then sorting, the members that the sorting included.
+  vacancy: Size,  // Where the last empty group was found.
+  scratch: List<Int>,  // By group, and all zeros between calls.
+}
+
+// Makes a board with all of its items off it.
+pub fn Board.new(sortings: [Grouping], item_count: Size) -> Board {
+  Board {
+    sortings,
+    group_of: List<Size?>.filled(item_count, none),
+    inside: Tally {},
+    sizes: List.filled(item_count, 0),
+    overlaps: sortings.map(sorting => List.filled(grouping.pile_count(sorting), Map<Size, Int>())),
+    included: List.filled(item_count * sortings.size, 0),
+    vacancy: 0,
+    scratch: List.filled(item_count, 0),
+  }
+}
+
+pub fn Board.place(edit self, item: Size, group: Size) {
+  require @group_of[item] is none
+
+  for s, sorting in @sortings {
+    pile = sorting[item] else continue
+    edit overlap = @overlaps[s][pile].get_or_insert(group, 0)
+    edit included = @included[group * @sortings.size + s]
+    @inside.together += overlap
+    @inside.compared += included
+    overlap += 1
+    included += 1
+  }
+
+  @sizes[group] += 1
+  @group_of[item] = group
+}
+
+// Takes an item off the board, if it's on it.
+pub fn Board.lift(edit self, item: Size) {
+  group = @group_of[item].take() else return
+  for s, sorting in @sortings {
+    pile = sorting[item] else continue
+    edit overlap = @overlaps[s][pile].get(group) else panic("a placed item is in its overlaps")
+    edit included = @included[group * @sortings.size + s]
+    overlap -= 1
+    included -= 1
+    @inside.together -= overlap
+    @inside.compared -= included
+    if overlap == 0 { _ = @overlaps[s][pile].swap_remove(group) }
+  }
+
+  @sizes[group] -= 1
+}
+
+pub fn Board.is_vacant(self, group: Size) -> Bool { @sizes[group] == 0 }
+
+// Finds an empty group. There's always one while an item is off the board.
+pub fn Board.vacant_group(edit self) -> Size {
+  for _ in 0..@sizes.size {
+    if @is_vacant(@vacancy) { return @vacancy }
+    @vacancy = (@vacancy + 1) % @sizes.size
+  }
+
+  panic("a new group is only wanted for an item that's off the board")
+}
+
+// Links a block of items to each group that any of them ever shared a pile with. The link to a
+// group that holds some of the block would pair those with themselves, so lift them or ignore it.
+pub fn Board.links(edit self, block: [Size]) -> List<Link> {
+  var links = List<Link>(), block_included = List.filled(@sortings.size, 0)
+  for s, sorting in @sortings {
+    for item in block {
+      pile = sorting[item] else continue
+      block_included[s] += 1
+      for group, overlap in @overlaps[s][pile] {
+        if @scratch[group] == 0 { links.push(Link { group, tally: Tally {} }) }
+        @scratch[group] += overlap
+      }
+    }
+  }
+
+  for edit link in links {
+    included = @included[link.group * @sortings.size..]
+    var compared = 0
+    for s, count in block_included { compared += count * included[s] }
+    link.tally = Tally { together: replace(edit @scratch[link.group], 0), compared }
+  }
+
+  links
+}

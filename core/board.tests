@@ -1,0 +1,45 @@
+const item_count = 5
+
+type Number = Size where it < item_count
+type Pile = Size where it < 3
+type Move { item: Number, group: Number? }
+
+fn plain_tally(sortings: [Grouping], is_counted: fn(Int, Int) -> Bool) -> Tally {
+  var total = Tally {}
+  for sorting in sortings {
+    for i, a in sorting {
+      for j, b in sorting {
+        if a is none or b is none or not is_counted(i, j) { continue }
+        total.compared += 1
+        total.together += Int(a == b)
+      }
+    }
+  }
+
+  total
+}
+
+test "the board's tallies match a count of every pair" (
+  rows: List<[Pile?; item_count]>,
+  moves: List<Move>,
+) {
+  sortings = rows.map(row => Grouping.filled_by(item_count, item => row[item]))
+  var board = Board(sortings, item_count), model = Grouping.filled(item_count, none)
+  for move in moves {
+    board.lift(move.item)
+    if move.group is some(group) { board.place(move.item, group) }
+    model[move.item] = move.group
+    expect board.group_of == model
+    expect board.inside
+      == plain_tally(sortings, (i, j) => i < j and model[i] is not none and model[i] == model[j])
+
+    lifted = List<Size>.filled_by(item_count, item => item).filter(item => model[item] is none)
+    expected = List.filled_by(item_count, group => {
+      Link { group, tally: plain_tally(sortings, (i, j) => model[i] is none and model[j] == group) }
+    })
+
+    expect board.links(lifted).sorted_by(link => link.group)
+      == expected.filter(link => link.tally.together > 0)
+    if not lifted.is_empty() { expect not model.has(board.vacant_group()) }
+  }
+}
