@@ -35,6 +35,18 @@ pub fn Board.new(sortings: [Grouping], item_count: Size) -> Board {
   }
 }
 
+// Makes a board whose groups are the piles of `start`, renumbered. What that omits stays off it.
+pub fn Board.arranged(sortings: [Grouping], start: [Size?]) -> Board {
+  from sortings
+
+  var board = Board(sortings, start.size)
+  for item, place in grouping.renumbered(start) {
+    if place is some(group) { board.place(item, group) }
+  }
+
+  board
+}
+
 pub fn Board.place(edit self, item: Size, group: Size) {
   require @group_of[item] is none
 

@@ -13,6 +13,35 @@ pub fn pile_count(grouping: [Size?]) -> Size {
   count
 }
 
+pub spec fn is_complete(grouping: [Size?]) -> Bool {
+  every place in grouping { place is not none }
+}
+
+// Gives each omitted item a pile of its own.
+pub fn completed(grouping: [Size?]) -> Grouping {
+  claim result.size == grouping.size and is_complete(result)
+  claim if is_complete(grouping) { result == grouping }
+
+  first_free = pile_count(grouping)
+  Grouping.filled_by(grouping.size, item => grouping[item] else (first_free + item))
+}
+
+// Lists each pile's items in order. The piles are in the order of their first items.
+pub fn piles(grouping: [Size?]) -> List<List<Size>> {
+  var members = Map<Size, List<Size>>()
+  for item, place in grouping {
+    if place is some(pile) { members.get_or_insert(pile, []).push(item) }
+  }
+
+  members.values()
+}
+
+// Numbers the piles from 0, in the order that `piles` lists them.
+pub fn renumbered(grouping: [Size?]) -> Grouping {
+  var numbers = Map<Size, Size>()
+  grouping.map(place => place.map(pile => numbers.get_or_insert(pile, numbers.size)))
+}
+
 // Whether both groupings include items i and j, and just one of them puts the two together.
 pub spec fn is_disputed(a: [Size?], b: [Size?], i: Int, j: Int) -> Bool {
   is_shared(a, b, i) and is_shared(a, b, j) and (a[i] == a[j]) != (b[i] == b[j])

@@ -15,3 +15,10 @@ test "each sorting adds its own disagreements" {
   sortings: List<Grouping> = [[0, 0, 1], [0, 0, 1], [0, 1, none]]
   expect total_disagreements(sortings, [0, 0, 0]) == 5
 }
+
+test "a grouping can be completed, listed and renumbered" {
+  sparse: Grouping = [4, none, 1, 4, none]
+  expect piles(sparse) == [[0, 3], [2]]
+  expect piles(completed(sparse)) == [[0, 3], [1], [2], [4]]
+  expect renumbered(sparse) == [0, none, 1, 0, none]
+}
