@@ -1,0 +1,58 @@
+// Searches for the grouping that disagrees least with the sortings.
+//
+// Joining a pair saves a disagreement for each sorting that put it together, and costs one for each
+// that kept it apart. So the grouping with the fewest disagreements is the one whose inside tally
+// is furthest above a half.
+
+import ./board { Board }
+import ./descent
+import ./grouping { Grouping, completed, is_complete, total_disagreements, total_disputed }
+
+const half = 50
+
+// How many of the best sortings are used as starting points.
+const start_count = 4
+
+pub data Candidate { grouping: Grouping, disagreements: Int }
+
+pub spec fn Candidate.is_scored(self, sortings: [Grouping]) -> Bool {
+  is_complete(@grouping) and @disagreements == total_disputed(sortings, @grouping)
+}
+
+pub fn best_grouping(sortings: [Grouping], item_count: Size) -> Candidate {
+  claim result.is_scored(sortings)
+  claim every sorting in sortings {
+    if is_complete(sorting) { result.disagreements <= total_disputed(sortings, sorting) }
+  }
+
+  // Each sorting competes as it stands, so the claims don't depend on how well the search works.
+  // The search wins a tie, since only its answer is sure to be settled.
+  given = sortings.map(sorting => scored(sortings, sorting))
+  found = scored(sortings, explore(sortings, item_count, given))
+  rival = given.min_by(candidate => candidate.disagreements) else return found
+  if rival.disagreements < found.disagreements { rival } else { found }
+}
+
+fn scored(sortings: [Grouping], proposal: [Size?]) -> Candidate {
+  claim result.is_scored(sortings)
+  claim if is_complete(proposal) { result.grouping == proposal }
+
+  whole = completed(proposal)
+  Candidate { disagreements: total_disagreements(sortings, whole), grouping: whole }
+}
+
+// Settles an empty board and each of the best few candidates, and returns the best outcome.
+fn explore(sortings: [Grouping], item_count: Size, given: [Candidate]) -> Grouping {
+  var best = Board(sortings, item_count)
+  descent.settle(edit best, half)
+
+  var starts = given.sorted_by(candidate => candidate.disagreements)
+  starts.dedup()
+  for start in starts.first_items(start_count) {
+    var board = Board.arranged(sortings, start.grouping)
+    descent.settle(edit board, half)
+    if board.inside.merit(half) > best.inside.merit(half) { best = board }
+  }
+
+  best.group_of
+}
