@@ -7,6 +7,7 @@
 import ./board { Board }
 import ./descent
 import ./grouping { Grouping, completed, is_complete, total_disagreements, total_disputed }
+import ./shaking
 
 const half = 50
 
@@ -41,7 +42,7 @@ fn scored(sortings: [Grouping], proposal: [Size?]) -> Candidate {
   Candidate { disagreements: total_disagreements(sortings, whole), grouping: whole }
 }
 
-// Settles an empty board and each of the best few candidates, and returns the best outcome.
+// Settles an empty board and each of the best few candidates, and then shakes the best outcome.
 fn explore(sortings: [Grouping], item_count: Size, given: [Candidate]) -> Grouping {
   var best = Board(sortings, item_count)
   descent.settle(edit best, half)
@@ -54,5 +55,7 @@ fn explore(sortings: [Grouping], item_count: Size, given: [Candidate]) -> Groupi
     if board.inside.merit(half) > best.inside.merit(half) { best = board }
   }
 
+  shaking.shake(edit best, half)
+  descent.settle(edit best, half)
   best.group_of
 }

@@ -1,0 +1,57 @@
+// Gets a board out of a dead end, where it would take several moves at once to improve it.
+
+import random
+import ./board { Board }
+import ./descent
+
+// Shaking stops once it has disturbed this many items for each one on the board, or the most that's
+// allowed. These only bound the effort, so that it adds little to the time for a large input.
+const effort_per_item = 50
+const max_effort = 5_000
+
+// The seed is fixed, so the same board is always shaken in the same way.
+const seed = 1
+
+// Never lowers the board's merit, but may leave it unsettled. Every item has to be on the board.
+pub fn shake(edit board: Board, percent: Int) {
+  var rng = random.new(seed)
+  var effort = min(effort_per_item * board.group_of.size, max_effort)
+  while effort > 0 {
+    region = pick_region(edit board, edit rng)
+    rebuild(edit board, region, percent, edit rng)
+    effort -= region.size
+  }
+}
+
+// Returns the members of a random item's group and of a group that it's linked to, shuffled.
+fn pick_region(edit board: Board, edit rng: random.Rng) -> List<Size> {
+  item: Size = rng.below(board.group_of.size)
+  neighbor = rng.choice(board.links([item]))?.group
+  var region = List<Size>()
+  for other, group in board.group_of {
+    if group == board.group_of[item] or group == neighbor { region.push(other) }
+  }
+
+  rng.shuffle(edit region)
+  region
+}
+
+// Deals a region into one to three new groups and settles it, but undoes that if it's worse.
+fn rebuild(edit board: Board, region: [Size], percent: Int, edit rng: random.Rng) {
+  merit_before = board.inside.merit(percent)
+  homes = region.map(item => board.group_of[item] else panic("every item is on the board"))
+
+  for item in region { board.lift(item) }
+  for hand in region.chunks(region.size.ceil_div(1 + rng.below(3))) {
+    group = board.vacant_group()
+    for item in hand { board.place(item, group) }
+  }
+
+  descent.settle_items(edit board, region, percent)
+  if board.inside.merit(percent) >= merit_before { return }
+
+  for at, item in region {
+    board.lift(item)
+    board.place(item, homes[at])
+  }
+}
