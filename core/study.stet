@@ -5,15 +5,6 @@ import ./grouping { Grouping }
 // One sorter's piles, or one clustering run's clusters. An item that's in no pile was omitted.
 pub data Sorting<Item: Owned> { sorter: Text, piles: List<List<Item>> }
 
-// Makes a sorting from pairs of an item and the name of its pile. The names aren't kept.
-pub fn from_labels<Item: Owned + Copy, Label: Key + Copy>(
-  sorter: Str,
-  labeled: [(Item, Label)],
-) -> Sorting<Item> {
-  piles = labeled.group_by(pair => pair.1).map((_, pairs) => pairs.map(pair => pair.0))
-  Sorting { sorter, piles }
-}
-
 // If a sorting lists an item twice, a pair could be both together and apart in it. If a sorter has
 // two sortings, a camp couldn't say which of them it holds.
 pub type Problem = repeated_item(sorter: Text, item: Text) | repeated_sorter(Text)
@@ -29,6 +20,16 @@ Problem is Shown {
 
 // An item's number is its position in `items`, which is sorted. sorters[s] made sortings[s].
 pub data Study<Item: Owned> { items: List<Item>, sorters: List<Text>, sortings: List<Grouping> }
+
+pub fn Study.number_of<Item: Owned + Ordered>(self, item: Item) -> Size? {
+  number = @items.partition_point(other => other < item)
+  if number < @items.size and @items[number] == item { number } else { none }
+}
+
+// Lists a grouping's piles as the caller's items.
+pub fn Study.piles<Item: Owned + Copy>(self, places: [Size?]) -> List<List<Item>> {
+  grouping.piles(places).map(pile => pile.map(number => @items[number]))
+}
 
 // A sorting in a form that can be ordered. The piles come first, so that a sorter's name only
 // decides between sortings that are the same.

@@ -28,7 +28,3 @@ test "a sorter can't have two sortings" {
   sorting = Sorting<Text> { sorter: "Ann", piles: [] }
   expect study_of([sorting, sorting]) fails :repeated_sorter("Ann")
 }
-
-test "items with the same label share a pile" {
-  expect from_labels("run", [(1, "x"), (2, "y"), (3, "x")]).piles == [[1, 3], [2]]
-}

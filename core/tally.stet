@@ -1,11 +1,20 @@
 // Counts of how often items were placed together.
 
+import ./grouping { Grouping }
+
 // Each sorting that included both items of a pair adds one to `compared`, and one to `together` if
 // it put them in the same pile. A tally may cover one pair or many.
 pub data Tally { together: Int = 0, compared: Int = 0 }
 
 pub Tally is Shown {
   fn text(self) -> Text { "{@together} of {@compared}" }
+}
+
+pub fn of_pair(sortings: [Grouping], a: Size, b: Size) -> Tally {
+  Tally {
+    together: sortings.count(sorting => sorting[a] is not none and sorting[a] == sorting[b]),
+    compared: sortings.count(sorting => sorting[a] is not none and sorting[b] is not none),
+  }
 }
 
 // The fraction from 0 to 1, or none if nothing was compared.

@@ -1,0 +1,64 @@
+// Inputs for the tests, and SPEC.md's terms worked out pair by pair, with none of the package's
+// code.
+
+import consensus { Sorting, Tally }
+
+// Writes sortings briefly. In "ab|c", a and b share a pile. The sorters are A, B, C and so on.
+pub fn study(rows: [Str]) -> List<Sorting<Text>> {
+  List.filled_by(rows.size, at => Sorting { sorter: "{Char(u8(65 + at))}", piles: piles(rows[at]) })
+}
+
+pub fn piles(row: Str) -> List<List<Text>> {
+  row.split('|').map(pile => pile.char_list().map(letter => "{letter}"))
+}
+
+const item_count = 7
+
+// A generated sorting has the name of each item's pile, or none if it's omitted.
+pub type PileName = Int where 0 <= it < 4
+pub type CompleteRow = [PileName; item_count]
+pub type Row = [PileName?; item_count]
+
+pub fn sortings_of(rows: [Row]) -> List<Sorting<Int>> {
+  List.filled_by(rows.size, at => {
+    var members = List.filled(4, List<Int>())
+    for item, place in rows[at] {
+      if place is some(name) { members[name].push(item) }
+    }
+
+    Sorting { sorter: "sorter {at}", piles: members }
+  })
+}
+
+pub fn items_of(sortings: [Sorting<Int>]) -> List<Int> {
+  Set.of(sortings.flat_map(sorting => sorting.piles.flatten())).keys().sorted()
+}
+
+// This is none unless the piles include both items.
+fn are_together(groups: [List<Int>], a: Int, b: Int) -> Bool? {
+  (try groups.find_where(group => group.has(a))) == (try groups.find_where(group => group.has(b)))
+}
+
+// Covers each pair of one of `these` with a different item in `those`.
+pub fn tally(sortings: [Sorting<Int>], these: [Int], those: [Int]) -> Tally {
+  var total = Tally {}
+  for sorting in sortings {
+    for a in these {
+      for b in those {
+        if a != b and are_together(sorting.piles, a, b) is some(is_together) {
+          total.compared += 1
+          total.together += Int(is_together)
+        }
+      }
+    }
+  }
+
+  total
+}
+
+pub fn disagreements(sortings: [Sorting<Int>], groups: [List<Int>]) -> Int {
+  items = groups.flatten()
+  sortings.sum(sorting => items.sum(a => items.count(b => {
+    a < b and are_together(sorting.piles, a, b) is some(said) and are_together(groups, a, b) != said
+  })))
+}
