@@ -5,6 +5,8 @@
 
 pub module
 
+import ./core/board
+import ./core/firmness
 import ./core/search
 import ./core/study { Entry, Study }
 import ./core/tally
@@ -12,6 +14,17 @@ import ./core/tally
 pub type Sorting<Item: Owned> = study.Sorting<Item>
 pub type Problem = study.Problem
 pub type Tally = tally.Tally
+pub type Core<Item: Owned> = firmness.Core<Item>
+pub type Wavering<Item: Owned> = firmness.Wavering<Item>
+pub type Link = board.Link
+
+// Below a half, items that were usually apart would count as firmly together.
+pub type FirmPercent = Int where 50 <= it <= 100
+
+pub data Options {
+  // Each item of a core was with the core's other items at least this much of the time.
+  firm_percent: FirmPercent = 75,
+}
 
 pub type Consensus<Item: Owned> {
   // Each item that anyone sorted is in one group. The groups are in the order of their first items.
@@ -19,6 +32,11 @@ pub type Consensus<Item: Owned> {
 
   // Each sorting adds one for each pair that it included and didn't treat as `groups` does.
   pub readonly disagreements: Int,
+
+  // Each item is either in one core or wavering. A group usually has one core, but may have several
+  // or none.
+  pub readonly cores: List<Core<Item>>,
+  pub readonly wavering: List<Wavering<Item>>,
 
   evidence: Study<Item>,
 }
@@ -37,16 +55,29 @@ pub fn from_labels<Item: Owned + Copy, Label: Key + Copy>(
 // Searches for the grouping that disagrees least with the sortings, which may omit items.
 pub fn combine<Item: Owned + Copy + Ordered + Key + Shown>(
   sortings: [Sorting<Item>],
+  options: Options = Options {},
 ) -> Consensus<Item> fails Problem {
-  combine_in_order(study.in_order(sortings))
+  combine_in_order(study.in_order(sortings), options)
 }
 
 fn combine_in_order<Item: Owned + Copy + Ordered + Key + Shown>(
   entries: [Entry<Item>],
+  options: Options,
 ) -> Consensus<Item> {
   evidence = study.numbered(entries)
   best = search.best_grouping(evidence.sortings, evidence.items.size)
-  Consensus { groups: evidence.piles(best.grouping), disagreements: best.disagreements, evidence }
+  cores = firmness.cores(evidence.sortings, best.grouping, options.firm_percent)
+  wavering = firmness.wavering(evidence.sortings, best.grouping, cores)
+
+  Consensus {
+    groups: evidence.piles(best.grouping),
+    disagreements: best.disagreements,
+    cores: cores.map(core => Core { group: core.group, items: evidence.named(core.items) }),
+    wavering: wavering.map(each => {
+      Wavering { item: evidence.items[each.item], home: each.home, second_home: each.second_home }
+    }),
+    evidence,
+  }
 }
 
 // How often two items were placed together, among the sortings that included both. It's none if

@@ -14,7 +14,7 @@ pub type Board {
   pub readonly sortings: [Grouping],
   pub readonly group_of: Grouping,  // An item that's off the board has none.
   pub readonly inside: Tally,       // This covers every pair that shares a group.
-  sizes: List<Int>,
+  pub readonly sizes: List<Int>,
   overlaps: List<List<Map<Size, Int>>>,  // By sorting, pile and group, with no zeros.
   included: List<Int>,  // By group and then sorting, the members that the sorting included.
   vacancy: Size,  // Where the last empty group was found.

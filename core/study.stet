@@ -26,9 +26,13 @@ pub fn Study.number_of<Item: Owned + Ordered>(self, item: Item) -> Size? {
   if number < @items.size and @items[number] == item { number } else { none }
 }
 
+pub fn Study.named<Item: Owned + Copy>(self, numbers: [Size]) -> List<Item> {
+  numbers.map(number => @items[number])
+}
+
 // Lists a grouping's piles as the caller's items.
 pub fn Study.piles<Item: Owned + Copy>(self, places: [Size?]) -> List<List<Item>> {
-  grouping.piles(places).map(pile => pile.map(number => @items[number]))
+  grouping.piles(places).map(pile => @named(pile))
 }
 
 // A sorting in a form that can be ordered. The piles come first, so that a sorter's name only
