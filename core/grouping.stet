@@ -42,6 +42,11 @@ pub fn renumbered(grouping: [Size?]) -> Grouping {
   grouping.map(place => place.map(pile => numbers.get_or_insert(pile, numbers.size)))
 }
 
+// Omits the items that `other` does.
+pub fn limited_to(grouping: [Size?], other: [Size?]) -> Grouping {
+  Grouping.filled_by(grouping.size, item => if other[item] is none { none } else { grouping[item] })
+}
+
 // Whether both groupings include items i and j, and just one of them puts the two together.
 pub spec fn is_disputed(a: [Size?], b: [Size?], i: Int, j: Int) -> Bool {
   is_shared(a, b, i) and is_shared(a, b, j) and (a[i] == a[j]) != (b[i] == b[j])
