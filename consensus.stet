@@ -6,6 +6,7 @@
 pub module
 
 import ./core/board
+import ./core/camps
 import ./core/firmness
 import ./core/search
 import ./core/study { Entry, Study }
@@ -21,10 +22,19 @@ pub type Link = board.Link
 // Below a half, items that were usually apart would count as firmly together.
 pub type FirmPercent = Int where 50 <= it <= 100
 
+// A camp has at most half of the sorters.
+pub type CampPercent = Int where 0 <= it <= 50
+
 pub data Options {
   // Each item of a core was with the core's other items at least this much of the time.
   firm_percent: FirmPercent = 75,
+
+  // A camp has at least this much of the sorters, and at least two.
+  min_camp_percent: CampPercent = 10,
 }
+
+// Sorters who agree with each other and not with the rest. `groups` is their own consensus.
+pub data Camp<Item: Owned> { sorters: List<Text>, groups: List<List<Item>> }
 
 pub type Consensus<Item: Owned> {
   // Each item that anyone sorted is in one group. The groups are in the order of their first items.
@@ -37,6 +47,9 @@ pub type Consensus<Item: Owned> {
   // or none.
   pub readonly cores: List<Core<Item>>,
   pub readonly wavering: List<Wavering<Item>>,
+
+  // The largest come first. Nobody is in two, and most sorters are usually in none.
+  pub readonly camps: List<Camp<Item>>,
 
   evidence: Study<Item>,
 }
@@ -68,6 +81,7 @@ fn combine_in_order<Item: Owned + Copy + Ordered + Key + Shown>(
   best = search.best_grouping(evidence.sortings, evidence.items.size)
   cores = firmness.cores(evidence.sortings, best.grouping, options.firm_percent)
   wavering = firmness.wavering(evidence.sortings, best.grouping, cores)
+  dissenters = camps.find(evidence.sortings, best.grouping, options.min_camp_percent)
 
   Consensus {
     groups: evidence.piles(best.grouping),
@@ -75,6 +89,10 @@ fn combine_in_order<Item: Owned + Copy + Ordered + Key + Shown>(
     cores: cores.map(core => Core { group: core.group, items: evidence.named(core.items) }),
     wavering: wavering.map(each => {
       Wavering { item: evidence.items[each.item], home: each.home, second_home: each.second_home }
+    }),
+    camps: dissenters.map(camp => {
+      sorters = camp.members.map(member => evidence.sorters[member])
+      Camp { sorters: sorters.sorted(), groups: evidence.piles(camp.view) }
     }),
     evidence,
   }

@@ -7,7 +7,8 @@ import ./grouping { Grouping }
 pub data Discord { disputed: Int = 0, compared: Int = 0 }
 
 pub fn Discord.between(a: [Size?], b: [Size?]) -> Discord {
-  shared = grouping.limited_to(a, b).count(place => place is not none)
+  var shared = 0
+  for item, place in a { shared += Int(place is not none and b[item] is not none) }
   Discord { disputed: grouping.disagreements(a, b), compared: shared * (shared - 1) / 2 }
 }
 

@@ -34,6 +34,13 @@ pub fn best_grouping(sortings: [Grouping], item_count: Size) -> Candidate {
   if rival.disagreements < found.disagreements { rival } else { found }
 }
 
+// A quick guess at the best grouping, which promises nothing.
+pub fn rough_grouping(sortings: [Grouping], item_count: Size) -> Grouping {
+  var board = Board(sortings, item_count)
+  descent.settle(edit board, half)
+  board.group_of
+}
+
 fn scored(sortings: [Grouping], proposal: [Size?]) -> Candidate {
   claim result.is_scored(sortings)
   claim if is_complete(proposal) { result.grouping == proposal }

@@ -1,0 +1,115 @@
+// Finds camps of sorters who agree with each other, and not with the rest.
+//
+// Among many careless sorters, a few always look alike by chance. So a camp has to make the
+// sortings shorter to describe, where each is described by the items that it moves from a view.
+
+import ./blocs { Bloc }
+import ./grouping { Grouping, disagreements, moves_between }
+import ./search
+
+// A camp's view is the consensus of its members, and omits what they all did.
+pub data Camp { members: List<Size>, view: Grouping }
+
+// Returns the largest camps first. Nobody is in two.
+pub fn find(sortings: [Grouping], consensus: [Size?], min_percent: Int) -> List<Camp> {
+  min_size = max(2, (sortings.size * min_percent).ceil_div(100))
+  if 2 * min_size > sortings.size { return [] }
+
+  // A large camp can pull the consensus away from a united majority. That mustn't make camps of the
+  // majority's parts, so a camp has to differ from both.
+  tree = blocs.tree(sortings)
+  var opposed: List<Grouping> = [consensus]
+  if tree.first_where(bloc => is_majority(bloc, sortings) and stands_apart(bloc)) is some(united) {
+    opposed.push(rough_view_of(united.members.map(s => sortings[s])))
+  }
+
+  var found = List<Camp>(), waiting: List<Size> = [tree.size - 1]
+  while waiting.pop() is some(at) {
+    match camp_in(tree[at], sortings, opposed, min_size) {
+      some(camp) => found.push(camp)
+      none => waiting.extend(tree[at].halves)
+    }
+  }
+
+  // In an even split the consensus may fall to either side, which doesn't make it the mainstream.
+  if found is [camp] and 2 * camp.members.size == sortings.size {
+    others = tree[tree.size - 1].members.filter(s => not camp.members.has(s))
+    if tree.first_where(bloc => bloc.members == others) is some(bloc) {
+      if camp_in(bloc, sortings, [camp.view], min_size) is some(rival) { found.push(rival) }
+    }
+  }
+
+  found.sorted_by(camp => (-camp.members.size, camp.members[0]))
+}
+
+fn camp_in(bloc: Bloc, sortings: [Grouping], opposed: [Grouping], min_size: Int) -> Camp? {
+  if bloc.members.size < min_size or is_majority(bloc, sortings) { return none }
+  if not stands_apart(bloc) { return none }
+
+  // Most blocs just share the consensus, and a rough view shows that at far less cost.
+  theirs = bloc.members.map(s => sortings[s])
+  if not is_worth_describing(rough_view_of(theirs), theirs, opposed) { return none }
+
+  camp = try rally(sortings, bloc.members, opposed, min_size)
+  loyal = camp.members.map(s => sortings[s])
+  if is_worth_describing(camp.view, loyal, opposed) { camp } else { none }
+}
+
+fn is_majority(bloc: Bloc, sortings: [Grouping]) -> Bool { 2 * bloc.members.size > sortings.size }
+
+// Whether its halves disagree with each other at most three quarters as often as with the rest.
+fn stands_apart(bloc: Bloc) -> Bool {
+  inner = i128(bloc.inner.disputed) * bloc.outer.compared
+  outer = i128(bloc.outer.disputed) * bloc.inner.compared
+  outer > 0 and 4 * inner <= 3 * outer
+}
+
+// A view costs its own moves to describe, and its members have to save more than that.
+fn is_worth_describing(view: [Size?], theirs: [Grouping], opposed: [Grouping]) -> Bool {
+  opposed.all(other => {
+    theirs.sum(sorting => moves_saved(sorting, view, other)) > moves_between(view, other)
+  })
+}
+
+// What's saved by describing a sorting from `view` and not `other`, or 0 if it's better left as it
+// is. Naming a member costs one move, so a difference over a single item never pays, however many
+// share it. That's an item that wavers, and not a camp.
+fn moves_saved(sorting: [Size?], view: [Size?], other: [Size?]) -> Int {
+  max(moves_between(sorting, other) - moves_between(sorting, view) - 1, 0)
+}
+
+// Drops the members who are no nearer to their own view than to an opposed one, such as those who
+// omitted every item that's in question.
+fn rally(sortings: [Grouping], candidates: [Size], opposed: [Grouping], min_size: Int) -> Camp? {
+  var members = copy candidates
+  while members.size >= min_size {
+    view = view_of(members.map(s => sortings[s]))
+    loyal = members.filter(s => prefers(sortings[s], view, opposed))
+    if loyal.size == members.size { return Camp { members, view } }
+    members = loyal
+  }
+
+  none
+}
+
+fn prefers(sorting: [Size?], view: [Size?], opposed: [Grouping]) -> Bool {
+  distance = disagreements(sorting, view)
+  opposed.all(
+    other => distance < disagreements(sorting, other) and moves_saved(sorting, view, other) > 0
+  )
+}
+
+fn view_of(theirs: [Grouping]) -> Grouping {
+  seen_part(search.best_grouping(theirs, theirs[0].size).grouping, theirs)
+}
+
+fn rough_view_of(theirs: [Grouping]) -> Grouping {
+  seen_part(search.rough_grouping(theirs, theirs[0].size), theirs)
+}
+
+// Omits the items that all of these sortings did.
+fn seen_part(view: [Size?], theirs: [Grouping]) -> Grouping {
+  Grouping.filled_by(view.size, item => {
+    if theirs.all(sorting => sorting[item] is none) { none } else { view[item] }
+  })
+}

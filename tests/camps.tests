@@ -1,0 +1,107 @@
+import consensus { Camp, Options, Sorting, combine }
+import ./model { Row, piles, sortings_of, study }
+import ./planted { Plan }
+
+const usual = "abc|def"
+const crosswise = "ad|be|cf"
+
+test "a minority with its own view is a camp" {
+  found = combine(study([usual, crosswise, usual, crosswise, usual]))
+  expect found.groups == piles(usual)
+  expect found.camps == [Camp { sorters: ["B", "D"], groups: piles(crosswise) }]
+}
+
+test "both sides of an even split are camps" {
+  found = combine(study([usual, crosswise, usual, crosswise]))
+  expect found.camps.map(camp => camp.sorters) == [["A", "C"], ["B", "D"]]
+}
+
+test "one dissenter isn't a camp, and nor is a difference over one item" {
+  expect combine(study([usual, usual, usual, crosswise])).camps.is_empty()
+  expect combine(study([usual].repeat(12) + ["ab|cdef"].repeat(8))).camps.is_empty()
+}
+
+test "a camp can be too small" {
+  sortings = study([usual].repeat(18) + [crosswise].repeat(2))
+  expect combine(sortings).camps.size == 1
+  expect combine(sortings, Options { min_camp_percent: 11 }).camps.is_empty()
+}
+
+test "omitting the items in question joins no camp, and a camp's view omits what it did" {
+  found = combine(study(["abc|def|w|xy"].repeat(4) + ["ad|be|cf|xy|z"].repeat(2) + ["xy|z"]))
+  expect found.camps == [Camp { sorters: ["E", "F"], groups: piles("ad|be|cf|xy|z") }]
+}
+
+test "sorters who were given different items aren't camps" {
+  expect combine(study([usual].repeat(3) + ["uvw|xyz"].repeat(each(2, 3)))).camps.is_empty()
+}
+
+test "sorters who lump or split everything don't hide a camp" {
+  found = combine(study([crosswise].repeat(3) + [usual].repeat(6) + ["abcdef", "a|b|c|d|e|f"]))
+  expect found.camps.map(camp => camp.sorters) == [["A", "B", "C"]]
+}
+
+fn card_sort(sides: [Size], seed: Int) -> Plan {
+  Plan { item_count: 40, pile_count: 5, sides, misplaced: 0.1, seed }
+}
+
+test "sorters who are only careless have no camps" {
+  plan = Plan { ..card_sort([each(4, 6, 20)], each(0..5)), omitted: each(0.0, 0.3, 0.6) }
+  expect combine(plan.sortings()).camps.is_empty()
+}
+
+test "careless sorters' camps are found, and a majority isn't one" {
+  splits: List<List<Size>> = [[14, 6], [18, 2], [11, 9], [10, 10], [8, 7, 5], [4, 4, 4, 4, 4]]
+  plan = card_sort(each(splits), each(0..5))
+  var expected = List<List<Text>>()
+  for side, size in plan.sides {
+    if size <= 10 { expected.push(plan.sorters(side)) }
+  }
+
+  expect combine(plan.sortings()).camps.map(camp => camp.sorters).sorted() == expected
+}
+
+// Rows are repeated, since camps are rare among unrelated ones.
+type Copies = Size where 1 <= it <= 4
+
+fn repeated(views: [(Row, Copies)]) -> List<Sorting<Int>> {
+  sortings_of(views.flat_map(((row, copies)) => [row].repeat(copies)))
+}
+
+test "nobody is in two camps, or in one whose view they don't share" (views: [(Row, Copies); 4]) {
+  sortings = repeated(views).filter(sorting => sorting.piles.flatten().size >= 2)
+  found = combine(sortings)
+  members = found.camps.flat_map(camp => camp.sorters)
+  expect Set.of(members).size == members.size
+  expect found.camps.map(camp => -camp.sorters.size).is_sorted()
+
+  is_even_split = found.camps.size == 2 and 2 * found.camps[0].sorters.size == sortings.size
+  for at, camp in found.camps {
+    theirs = sortings.filter(sorting => camp.sorters.has(sorting.sorter))
+    expect 2 <= theirs.size <= sortings.size / 2
+    expect camp.groups.flatten().sorted() == model.items_of(theirs)
+    for sorting in theirs {
+      own = model.disagreements([sorting], camp.groups)
+      expect own < model.disagreements([sorting], found.groups)
+        or (is_even_split and own < model.disagreements([sorting], found.camps[1 - at].groups))
+    }
+  }
+}
+
+test "sorters' names decide nothing" (views: [(Row, Copies); 4]) {
+  sortings = repeated(views)
+  alias = Map.of_pairs(
+    List.filled_by(
+      sortings.size,
+      at => (sortings[at].sorter, sortings[sortings.size - 1 - at].sorter),
+    )
+  )
+  found = combine(sortings)
+  renamed = combine(sortings.map(sorting => Sorting { ..sorting, sorter: alias[sorting.sorter] }))
+  expect (renamed.groups, renamed.cores, renamed.wavering)
+    == (found.groups, found.cores, found.wavering)
+  expect renamed.camps == found.camps.map(camp => Camp {
+    ..camp,
+    sorters: camp.sorters.map(name => alias[name]).sorted(),
+  })
+}
