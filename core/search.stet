@@ -49,15 +49,17 @@ fn scored(sortings: [Grouping], proposal: [Size?]) -> Candidate {
   Candidate { disagreements: total_disagreements(sortings, whole), grouping: whole }
 }
 
-// Settles an empty board and each of the best few candidates, and then shakes the best outcome.
+// Settles an empty board and each of the best few sortings, and then shakes the best outcome.
 fn explore(sortings: [Grouping], item_count: Size, given: [Candidate]) -> Grouping {
   var best = Board(sortings, item_count)
   descent.settle(edit best, half)
 
-  var starts = given.sorted_by(candidate => candidate.disagreements)
+  // Omitted items start off the board, since a group for each would slow down every move.
+  ranking = List<Size>.filled_by(sortings.size, s => s).sorted_by(s => given[s].disagreements)
+  var starts = ranking.map(s => sortings[s][..])
   starts.dedup()
   for start in starts.first_items(start_count) {
-    var board = Board.arranged(sortings, start.grouping)
+    var board = Board.arranged(sortings, start)
     descent.settle(edit board, half)
     if board.inside.merit(half) > best.inside.merit(half) { best = board }
   }
