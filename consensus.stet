@@ -8,6 +8,7 @@ pub module
 import ./core/board
 import ./core/camps
 import ./core/firmness
+import ./core/grouping { is_complete, total_disputed }
 import ./core/search
 import ./core/study { Entry, Study }
 import ./core/tally
@@ -53,6 +54,12 @@ pub type Consensus<Item: Owned> {
 
   evidence: Study<Item>,
 }
+  // No complete sorting disagrees with the sortings less than the consensus does.
+  claim every sorting in @evidence.sortings {
+    if is_complete(sorting) {
+      @disagreements <= total_disputed(@evidence.sortings, sorting)
+    }
+  }
 
 Consensus is Equal
 

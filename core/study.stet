@@ -42,12 +42,19 @@ pub type Entry<Item: Owned> = (List<List<Item>>, Text)
 // Puts the sortings, their piles and their items in order. Everything else works from this, so
 // nothing else can depend on the order that they came in.
 pub fn in_order<Item: Owned + Copy + Ordered>(sortings: [Sorting<Item>]) -> List<Entry<Item>> {
-  sortings.map(sorting => entry_of(sorting)).sorted()
+  ascending(sortings.map(sorting => entry_of(sorting)))
 }
 
-fn entry_of<Item: Owned + Copy + Ordered>(sorting: Sorting<Item>) -> Entry<Item> {
-  piles = sorting.piles.filter(pile => not pile.is_empty()).map(pile => pile.sorted())
-  (piles.sorted(), sorting.sorter)
+pub fn entry_of<Item: Owned + Copy + Ordered>(sorting: Sorting<Item>) -> Entry<Item> {
+  piles = sorting.piles.filter(pile => not pile.is_empty()).map(pile => ascending(pile))
+  (ascending(piles), sorting.sorter)
+}
+
+// This is `sorted`, under a name that the proofs about order can refer to.
+pub fn ascending<T: Owned + Copy + Ordered>(values: [T]) -> List<T> {
+  claim is_permutation(result, values) and result.sorted((a, b) => a < b)
+
+  values.sorted()
 }
 
 pub fn numbered<Item: Owned + Copy + Ordered + Key + Shown>(entries: [Entry<Item>]) -> Study<Item> {
