@@ -1,4 +1,5 @@
 import consensus { Camp, Options, Sorting, combine }
+import random
 import ./model { Row, piles, sortings_of, study }
 import ./planted { Plan }
 
@@ -104,4 +105,16 @@ test "sorters' names decide nothing" (views: [(Row, Copies); 4]) {
     ..camp,
     sorters: camp.sorters.map(name => alias[name]).sorted(),
   })
+}
+
+test "the order of the sortings doesn't change the camps" (views: [(Row, Copies); 4], seed: Int) {
+  var shuffled = repeated(views), rng = random.new(seed)
+  rng.shuffle(edit shuffled)
+  expect combine(shuffled) == combine(repeated(views))
+}
+
+test "sorters who agree have no camps or disagreements, whatever they omit" (seed: Int) {
+  plan = Plan { item_count: 12, pile_count: 3, sides: [8], misplaced: 0.0, omitted: 0.5, seed }
+  found = combine(plan.sortings())
+  expect found.camps.is_empty() and found.disagreements == 0
 }

@@ -2,6 +2,7 @@ import arrays
 import consensus { Sorting, Tally, combine }
 import random
 import ./model { CompleteRow, Row, piles, sortings_of, study }
+import ./planted { Plan }
 
 test "the majority decides each pair" {
   found = combine(study(["ab|cd", "abc|d", "ab|cd"]))
@@ -113,4 +114,11 @@ test "a sorter who omits everything, or all but one item, changes nothing" (rows
   }
 
   expect combine(sortings + [idle]) == combine(sortings)
+}
+
+test "twenty noisy runs on samples of 2,000 items recover the clusters" {
+  plan = Plan { item_count: 2_000, pile_count: 10, sides: [20], misplaced: 0.05, omitted: 0.2 }
+  view = plan.view(0)
+  clusters = List.filled_by(view.size, item => item).group_by(item => view[item]).values()
+  expect combine(plan.sortings()).groups == clusters
 }
