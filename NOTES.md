@@ -1,7 +1,9 @@
 # Notes
 
 ## Open questions
-- SPEC.md doesn't say how firm a core is, or how different a camp is. The package has to choose.
+- How firm is a core? SPEC.md doesn't say. It's 75% for now, and callers can change it.
+- How different is a camp? SPEC.md doesn't say. The rules below were chosen on made-up studies, and haven't been tried on a real one.
+- Should a pair that few sorters saw weigh as much as one that they all saw? For now it weighs less, since each sorting has one vote on each pair that it included.
 
 ## Rules that must always hold
 1. Renaming piles, or giving the sortings in another order, never changes my result.
@@ -10,3 +12,16 @@
 4. Every item that anyone sorted is in exactly one group, and is either in one core or wavering.
 5. An item is only called firm if the sorters really kept it with its core.
 6. Nobody is put in a camp whose view they don't share, and sorters who all agree have no camps.
+
+## Other rules
+- Items are compared exactly, so "Fig" and "fig" are two items.
+- Empty piles are ignored. A sorting of fewer than two items adds its item, but isn't counted as a sorter.
+- Of two groupings that are equally good, the search prefers the one that joins more. Other ties depend on the items' order, so renaming an item can change them. Sorters' names decide nothing.
+- Parts of a group that no sorter ever mixed are returned as separate groups.
+- An item that's a group by itself is firm if it had a pile to itself `firm_percent` of the time. One that was never compared wavers, and has no second home.
+- A group's one largest firm set is a core. Any other is a core unless it drifts as a whole, by being with some other group of at least its size more than 100 − `firm_percent` percent of the time.
+- Of second homes with equal shares, the one with more comparisons wins, and then the earlier group.
+- Camps are sought by joining the most alike sorters first. The last two parts to be joined have to disagree with each other at most three quarters as often as with everyone else.
+- Each member of a camp disputes fewer pairs with its groups than with the consensus, and is at least two moved items nearer to them. Those savings, less one for each member, have to exceed the moves between the two groupings.
+- If a majority stands apart too, a camp also has to differ from that majority's view in the same way.
+- If the only camp is exactly half of the sorters, the other half is held against it in place of the consensus, and may be a camp too.
