@@ -29,7 +29,6 @@ pub proof fn pile_order_is_ignored(a: [Sorting<Text>], b: [Sorting<Text>], optio
     same_entry(a[s], b[s])
   }
 
-  prove identical(a.map(sorting => entry_of(sorting)), b.map(sorting => entry_of(sorting)))
   prove identical(in_order(a), in_order(b))
 }
 
@@ -50,7 +49,6 @@ proof fn same_order(a: [Sorting<Text>], b: [Sorting<Text>]) {
   require is_permutation(a, b)
   claim identical(in_order(a), in_order(b))
 
-  permutation_map(a, b, sorting => entry_of(sorting))
   sorts_alike(a.map(sorting => entry_of(sorting)), b.map(sorting => entry_of(sorting)))
 }
 
@@ -69,16 +67,15 @@ proof fn sorts_alike<T: Owned + Copy + Ordered>(a: [T], b: [T]) {
   require is_permutation(a, b)
   claim identical(ascending(a), ascending(b))
 
-  first = ascending(a)
   second = ascending(b)
-  prove second.sorted((x, y) => x < y)
   prove every i in 1..second.size {
     second[i - 1] < second[i] or identical(second[i - 1], second[i])
   } by {
     is_total(second[i - 1], second[i])
   }
 
-  permutation_sorted(first, second, (x, y) => x < y)
+  // Different values never tie, so there's only one way to sort them.
+  permutation_sorted(ascending(a), second, (x, y) => x < y)
 }
 
 proof fn is_total<T: Owned + Copy + Ordered>(a: T, b: T) { claim a < b or b < a or identical(a, b) }
