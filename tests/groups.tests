@@ -1,4 +1,3 @@
-import arrays
 import consensus { Sorting, Tally, combine }
 import random
 import ./model { CompleteRow, Row, piles, sortings_of, study }
@@ -55,7 +54,7 @@ test "every item is in one group, and the counts are the model's" (rows: List<Ro
 }
 
 test "no complete sorting beats the consensus" (rows: List<CompleteRow>) {
-  sortings = sortings_of(rows.map(row => arrays.map(row, name => some(name))))
+  sortings = sortings_of(rows.map(row => model.as_row(row)))
   achieved = model.disagreements(sortings, combine(sortings).groups)
   for sorting in sortings {
     expect achieved <= model.disagreements(sortings, sorting.piles)

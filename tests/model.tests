@@ -19,6 +19,12 @@ pub type PileName = Int where 0 <= it < 4
 pub type CompleteRow = [PileName; item_count]
 pub type Row = [PileName?; item_count]
 
+pub fn as_row(complete: CompleteRow) -> Row {
+  var row: Row = [none; item_count]
+  for item, name in complete { row[item] = name }
+  row
+}
+
 pub fn sortings_of(rows: [Row]) -> List<Sorting<Int>> {
   List.filled_by(rows.size, at => {
     var members = List.filled(4, List<Int>())
