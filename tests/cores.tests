@@ -1,5 +1,6 @@
-import consensus { Consensus, FirmPercent, Link, Options, Tally, Wavering, combine }
+import consensus { Consensus, FirmPercent, Link, Options, Sorting, Tally, Wavering, combine }
 import ./model { Row, piles, sortings_of, study }
+import ./varied { varied_study }
 
 fn core_items(found: Consensus<Text>) -> List<List<Text>> { found.cores.map(core => core.items) }
 
@@ -60,37 +61,84 @@ test "each item wavers or is in one core, which it really kept to" (
   rows: List<Row>,
   percent: FirmPercent,
 ) {
-  sortings = sortings_of(rows)
+  check_cores(sortings_of(rows), percent)
+}
+
+test "cores keep their rules in larger studies" (seed: Int, percent: FirmPercent) {
+  check_cores(varied_study(seed), percent)
+}
+
+fn check_cores(sortings: [Sorting<Int>], percent: FirmPercent) {
   found = combine(sortings, Options { firm_percent: percent })
-  listed = found.cores.flat_map(core => core.items) + found.wavering.map(each => each.item)
-  expect listed.sorted() == model.items_of(sortings)
+  drifters = found.wavering.map(each => each.item)
+  expect (found.cores.flat_map(core => core.items) + drifters).sorted() == model.items_of(sortings)
+  expect drifters.is_sorted() and found.cores.map(core => (core.group, core.items)).is_sorted()
 
   for core in found.cores {
     expect core.items.size >= 2 or core.items == found.groups[core.group]
+    expect core.items.is_sorted()
     for item in core.items {
       kept = model.tally(sortings, [item], core.items)
       expect found.groups[core.group].has(item)
       expect 100 * kept.together >= percent * kept.compared
       expect kept.together > 0 or core.items.size == 1
     }
+
+    // Only a group's one largest core may drift as a whole.
+    peers = found.cores.filter(other => other.group == core.group and other != core)
+    if peers.all(other => other.items.size < core.items.size) { continue }
+    for group, members in found.groups {
+      away = model.tally(sortings, core.items, members)
+      if group != core.group and members.size >= core.items.size {
+        expect 100 * away.together <= (100 - percent) * away.compared
+      }
+    }
+  }
+
+  // These say what has to be firm, or else calling every item wavering would pass.
+  for members in found.groups {
+    if members is [item] {
+      expect drifters.has(item) != reaches(model.solitude(sortings, item), percent)
+    } else if members.all(item => reaches(model.tally(sortings, [item], members), 100)) {
+      expect found.cores.any(core => core.items == members)
+    }
   }
 }
 
-test "a second home is the other group with the highest share" (rows: List<Row>) {
-  sortings = sortings_of(rows)
-  found = combine(sortings)
-  for drifter in found.wavering {
-    tallies = found.groups.map(group => model.tally(sortings, [drifter.item], group))
-    expect found.groups[drifter.home.group].has(drifter.item)
-    expect drifter.home.tally == tallies[drifter.home.group]
-    if drifter.second_home is some(second) {
-      expect second.group != drifter.home.group
-      expect second.tally == tallies[second.group] and second.tally.together > 0
-    }
+fn reaches(tally: Tally, percent: Int) -> Bool {
+  tally.compared > 0 and 100 * tally.together >= percent * tally.compared
+}
 
-    highest = drifter.second_home?.tally.share() else 0.0
-    for group, tally in tallies {
-      if group != drifter.home.group { expect (tally.share() else 0.0) <= highest }
-    }
+test "a second home is the other group with the highest share" (rows: List<Row>) {
+  check_homes(sortings_of(rows), 75)
+}
+
+test "second homes keep their rules in larger studies" (seed: Int, percent: FirmPercent) {
+  check_homes(varied_study(seed), percent)
+}
+
+fn check_homes(sortings: [Sorting<Int>], percent: FirmPercent) {
+  found = combine(sortings, Options { firm_percent: percent })
+  for drifter in found.wavering {
+    links = List.filled_by(found.groups.size, group => {
+      Link { group, tally: model.tally(sortings, [drifter.item], found.groups[group]) }
+    })
+
+    expect found.groups[drifter.home.group].has(drifter.item)
+    expect drifter.home == links[drifter.home.group]
+
+    // Of equal shares, the one with more comparisons wins, and then the earlier group.
+    others = links.filter(other => other != drifter.home and other.tally.together > 0)
+    expect drifter.second_home
+      == others.max_by(other => (other.tally.share() else 0.0, other.tally.compared, -other.group))
   }
+}
+
+// The generated tests would pass without checking much, if their studies were dull.
+test "the larger studies have split groups, lone cores and second homes" {
+  results = List.filled_by(100, seed => combine(varied_study(seed)))
+  expect results.count(found => found.cores.chunks_by(core => core.group).any(run => run.size > 1))
+    >= 5
+  expect results.count(found => found.cores.any(core => core.items.size == 1)) >= 5
+  expect results.count(found => found.wavering.any(each => each.second_home is not none)) >= 20
 }

@@ -2,6 +2,7 @@ import consensus { Sorting, Tally, combine }
 import random
 import ./model { CompleteRow, Row, piles, sortings_of, study }
 import ./planted { Plan }
+import ./varied { varied_study }
 
 test "the majority decides each pair" {
   found = combine(study(["ab|cd", "abc|d", "ab|cd"]))
@@ -39,7 +40,14 @@ test "items with the same label share a pile" {
 }
 
 test "every item is in one group, and the counts are the model's" (rows: List<Row>) {
-  sortings = sortings_of(rows)
+  check_groups(sortings_of(rows))
+}
+
+test "groups and counts are right in larger studies" (seed: Int) {
+  check_groups(varied_study(seed))
+}
+
+fn check_groups(sortings: [Sorting<Int>]) {
   found = combine(sortings)
   items = model.items_of(sortings)
   expect found.groups.flatten().sorted() == items

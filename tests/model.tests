@@ -62,6 +62,15 @@ pub fn tally(sortings: [Sorting<Int>], these: [Int], those: [Int]) -> Tally {
   total
 }
 
+// How often an item had a pile to itself, among the sortings that had it and any other.
+pub fn solitude(sortings: [Sorting<Int>], item: Int) -> Tally {
+  counted = sortings.filter(sorting => items_of([sorting]).size >= 2)
+  Tally {
+    together: counted.count(sorting => sorting.piles.any(pile => pile == [item])),
+    compared: counted.count(sorting => items_of([sorting]).has(item)),
+  }
+}
+
 pub fn disagreements(sortings: [Sorting<Int>], groups: [List<Int>]) -> Int {
   items = groups.flatten()
   sortings.sum(sorting => items.sum(a => items.count(b => {
