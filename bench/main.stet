@@ -11,6 +11,7 @@ fn main() {
     Plan { item_count: 10_000, pile_count: 20, sides: [14, 6], misplaced: 0.1 },
     Plan { item_count: 100_000, pile_count: 20, sides: [20], misplaced: 0.05, omitted: 0.2 },
     Plan { item_count: 3_000, pile_count: 10, sides: [20], misplaced: 1.0 },
+    Plan { item_count: 20_000, pile_count: 5_000, sides: [14, 6], misplaced: 0.1 },
   ]
 
   for plan in plans {

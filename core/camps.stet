@@ -4,7 +4,8 @@
 // sortings shorter to describe, where each is described by the items that it moves from a view.
 
 import ./blocs { Bloc }
-import ./grouping { Grouping, disagreements, moves_between }
+import ./grouping { Grouping, disagreements }
+import ./moves
 import ./search
 
 // A camp's view is the consensus of its members, and omits what they all did.
@@ -67,7 +68,7 @@ fn stands_apart(bloc: Bloc) -> Bool {
 // A view costs its own moves to describe, and its members have to save more than that.
 fn is_worth_describing(view: [Size?], theirs: [Grouping], opposed: [Grouping]) -> Bool {
   opposed.all(other => {
-    theirs.sum(sorting => moves_saved(sorting, view, other)) > moves_between(view, other)
+    theirs.sum(sorting => moves_saved(sorting, view, other)) > moves.between(view, other)
   })
 }
 
@@ -75,7 +76,7 @@ fn is_worth_describing(view: [Size?], theirs: [Grouping], opposed: [Grouping]) -
 // is. Naming a member costs one move, so a difference over a single item never pays, however many
 // share it. That's an item that wavers, and not a camp.
 fn moves_saved(sorting: [Size?], view: [Size?], other: [Size?]) -> Int {
-  max(moves_between(sorting, other) - moves_between(sorting, view) - 1, 0)
+  max(moves.between(sorting, other) - moves.between(sorting, view) - 1, 0)
 }
 
 // Drops the members who are no nearer to their own view than to an opposed one, such as those who

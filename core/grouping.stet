@@ -42,28 +42,6 @@ pub fn renumbered(grouping: [Size?]) -> Grouping {
   grouping.map(place => place.map(pile => numbers.get_or_insert(pile, numbers.size)))
 }
 
-// How many of the items that both include have to change piles to turn one grouping into the other.
-// It matches the piles greedily, which can overcount when the two are very different.
-pub fn moves_between(a: [Size?], b: [Size?]) -> Int {
-  var overlaps = Map<(Size, Size), Int>()
-  for item, place in a {
-    if place is some(pile_a) and b[item] is some(pile_b) { overlaps.increment((pile_a, pile_b)) }
-  }
-
-  var matched_a = Set<Size>(), matched_b = Set<Size>(), moves = 0
-  for overlap in overlaps.entry_list().sorted_by(entry => -entry.value) {
-    (pile_a, pile_b) = overlap.key
-    if matched_a.has(pile_a) or matched_b.has(pile_b) {
-      moves += overlap.value
-    } else {
-      matched_a.add(pile_a)
-      matched_b.add(pile_b)
-    }
-  }
-
-  moves
-}
-
 // Whether both groupings include items i and j, and just one of them puts the two together.
 pub spec fn is_disputed(a: [Size?], b: [Size?], i: Int, j: Int) -> Bool {
   is_shared(a, b, i) and is_shared(a, b, j) and (a[i] == a[j]) != (b[i] == b[j])

@@ -22,10 +22,3 @@ test "a grouping can be completed, listed and renumbered" {
   expect piles(completed(sparse)) == [[0, 3], [1], [2], [4]]
   expect renumbered(sparse) == [0, none, 1, 0, none]
 }
-
-test "moves are counted over the items that both groupings include" {
-  expect moves_between([0, 0, 1, 1], [5, 5, 2, 2]) == 0
-  expect moves_between([0, 0, 0, 1, 1], [0, 0, 1, 1, 1]) == 1
-  expect moves_between([0, 0, 0, 0, 0], [0, 0, 0, 1, 1]) == 2
-  expect moves_between([0, 0, 0, 0, none], [0, 0, 0, 1, 1]) == 1
-}

@@ -1,7 +1,8 @@
-import consensus { Camp, Options, Sorting, combine }
+import consensus { Camp, CampPercent, Options, Sorting, combine }
 import random
-import ./model { Row, piles, sortings_of, study }
+import ./model { Row, disagreements, moves, piles, sortings_of, study }
 import ./planted { Plan }
+import ./varied { varied_study }
 
 const usual = "abc|def"
 const crosswise = "ad|be|cf"
@@ -20,6 +21,18 @@ test "both sides of an even split are camps" {
 test "one dissenter isn't a camp, and nor is a difference over one item" {
   expect combine(study([usual, usual, usual, crosswise])).camps.is_empty()
   expect combine(study([usual].repeat(12) + ["ab|cdef"].repeat(8))).camps.is_empty()
+}
+
+test "a sorter who's only one moved item nearer to a camp isn't in it" {
+  // J is one move from the camp, and two from the consensus.
+  found = combine(study(["ad|be|c"].repeat(6) + ["ade|bc"].repeat(3) + ["a|bc|de"]))
+  expect found.camps == [Camp { sorters: ["G", "H", "I"], groups: piles("ade|bc") }]
+}
+
+test "a camp has to save more moves than its view costs" {
+  // These views are two moves apart, so each member saves one.
+  expect combine(study(["adefg"].repeat(3) + ["ade|fg"].repeat(2))).camps.is_empty()
+  expect combine(study(["adefg"].repeat(4) + ["ade|fg"].repeat(3))).camps.size == 1
 }
 
 test "a camp can be too small" {
@@ -70,23 +83,51 @@ fn repeated(views: [(Row, Copies)]) -> List<Sorting<Int>> {
 }
 
 test "nobody is in two camps, or in one whose view they don't share" (views: [(Row, Copies); 4]) {
-  sortings = repeated(views).filter(sorting => sorting.piles.flatten().size >= 2)
-  found = combine(sortings)
+  check_camps(repeated(views), 10)
+}
+
+test "camps keep their rules in larger studies" (seed: Int, percent: CampPercent) {
+  check_camps(varied_study(seed), percent)
+}
+
+// The generated tests would pass without checking much, if their studies had no camps.
+test "camps are common in the larger studies" {
+  studies = List.filled_by(100, seed => varied_study(seed))
+  expect studies.count(sortings => not combine(sortings).camps.is_empty()) >= 25
+  for sortings in studies { check_camps(sortings, 10) }
+}
+
+fn check_camps(given: [Sorting<Int>], percent: CampPercent) {
+  found = combine(given, Options { min_camp_percent: percent })
+  sortings = given.filter(sorting => sorting.piles.flatten().size >= 2)
   members = found.camps.flat_map(camp => camp.sorters)
   expect Set.of(members).size == members.size
   expect found.camps.map(camp => -camp.sorters.size).is_sorted()
 
   is_even_split = found.camps.size == 2 and 2 * found.camps[0].sorters.size == sortings.size
+  var dissenting = 0
   for at, camp in found.camps {
     theirs = sortings.filter(sorting => camp.sorters.has(sorting.sorter))
-    expect 2 <= theirs.size <= sortings.size / 2
+    expect theirs.map(sorting => sorting.sorter).sorted() == camp.sorters
+    expect 2 <= theirs.size <= sortings.size / 2 and 100 * theirs.size >= percent * sortings.size
     expect camp.groups.flatten().sorted() == model.items_of(theirs)
-    for sorting in theirs {
-      own = model.disagreements([sorting], camp.groups)
-      expect own < model.disagreements([sorting], found.groups)
-        or (is_even_split and own < model.disagreements([sorting], found.camps[1 - at].groups))
+    if holds_view(theirs, camp.groups, found.groups) {
+      dissenting += 1
+    } else {
+      expect is_even_split and holds_view(theirs, camp.groups, found.camps[1 - at].groups)
     }
   }
+
+  expect found.camps.is_empty() or dissenting > 0
+}
+
+// Whether each sorting disputes fewer pairs with `view` than with `other` and is at least two moved
+// items nearer to it, and those savings, less one each, exceed the moves between the two.
+fn holds_view(theirs: [Sorting<Int>], view: [List<Int>], other: [List<Int>]) -> Bool {
+  savings = theirs.map(sorting => moves(sorting.piles, other) - moves(sorting.piles, view))
+  theirs.all(sorting => disagreements([sorting], view) < disagreements([sorting], other))
+    and savings.all(saved => saved >= 2)
+    and savings.sum() - theirs.size > moves(view, other)
 }
 
 test "sorters' names decide nothing" (views: [(Row, Copies); 4]) {

@@ -77,3 +77,25 @@ pub fn disagreements(sortings: [Sorting<Int>], groups: [List<Int>]) -> Int {
     a < b and are_together(sorting.piles, a, b) is some(said) and are_together(groups, a, b) != said
   })))
 }
+
+// The fewest of the items in both groupings that have to change piles, to turn one into the other.
+// It tries every way to match their piles.
+pub fn moves(a: [List<Int>], b: [List<Int>]) -> Int {
+  // For each choice of b's piles that have been matched so far, the most items that can stay.
+  var most = Map<List<Int>, Int>(), shared = 0
+  most[List<Int>()] = 0
+  for pile in a {
+    earlier = copy most
+    for at, other in b {
+      overlap = pile.count(item => other.has(item))
+      shared += overlap
+      for matched, staying in earlier {
+        if overlap == 0 or matched.has(at) { continue }
+        edit best = most.get_or_insert((matched + [at]).sorted(), 0)
+        best = max(best, staying + overlap)
+      }
+    }
+  }
+
+  shared - (most.values().max() else 0)
+}

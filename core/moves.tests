@@ -1,0 +1,33 @@
+test "moves are counted over the items that both groupings include" {
+  expect between([0, 0, 1, 1], [5, 5, 2, 2]) == 0
+  expect between([0, 0, 0, 1, 1], [0, 0, 1, 1, 1]) == 1
+  expect between([0, 0, 0, 0, 0], [0, 0, 0, 1, 1]) == 2
+  expect between([0, 0, 0, 0, none], [0, 0, 0, 1, 1]) == 1
+}
+
+test "the largest overlap isn't always the one to keep" {
+  expect between([0, 0, 0, 0, 0, 1, 1], [0, 0, 0, 1, 1, 0, 0]) == 3
+}
+
+const pile_limit = 5
+
+type Pile = Size where it < pile_limit
+
+// Tries each partner that's still free for the next of a's piles.
+fn most_staying(places: [(Pile?, Pile?)], partners: [Int]) -> Int {
+  pile = partners.size
+  var most = 0
+  for partner in 0..pile_limit {
+    if partners.has(partner) { continue }
+    staying = places.count(place => place.0 == pile and place.1 == partner)
+    most = max(most, staying + most_staying(places, partners + [partner]))
+  }
+
+  most
+}
+
+test "no way of matching the piles takes fewer moves" (places: [(Pile?, Pile?); 24]) {
+  shared = places.count(place => place.0 is not none and place.1 is not none)
+  expect between(places.map(place => place.0), places.map(place => place.1))
+    == shared - most_staying(places, [])
+}
