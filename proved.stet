@@ -4,32 +4,90 @@ import ./consensus { Options, Sorting, combine }
 import ./core/grouping { disputed_pairs, is_disputed }
 import ./core/study { ascending, entry_of, in_order }
 
-// The order of the sortings never affects the result.
-pub proof fn order_is_ignored(a: [Sorting<Text>], b: [Sorting<Text>], options: Options) {
+// The order of the sortings never affects the result, or the problem that's reported.
+pub proof fn order_is_ignored<Item: Owned + Copy + Ordered + Key + Shown>(
+  a: [Sorting<Item>],
+  b: [Sorting<Item>],
+  options: Options,
+) {
   require is_permutation(a, b)
   claim if combine(a, options) returns first {
-    if combine(b, options) returns second { identical(first, second) }
+    combine(b, options) returns second and identical(first, second)
   }
+
+  claim if combine(a, options) fails problem { combine(b, options) fails problem }
 
   same_order(a, b)
 }
 
-// A pile is only known by its position, and that never affects the result.
-pub proof fn pile_order_is_ignored(a: [Sorting<Text>], b: [Sorting<Text>], options: Options) {
+// Nor does the order of a sorting's piles, which is all that tells them apart.
+pub proof fn pile_order_is_ignored<Item: Owned + Copy + Ordered + Key + Shown>(
+  a: [Sorting<Item>],
+  b: [Sorting<Item>],
+  options: Options,
+) {
   require a.size == b.size
   require every s in 0..a.size {
     a[s].sorter == b[s].sorter and is_permutation(a[s].piles, b[s].piles)
   }
 
   claim if combine(a, options) returns first {
-    if combine(b, options) returns second { identical(first, second) }
+    combine(b, options) returns second and identical(first, second)
   }
+
+  claim if combine(a, options) fails problem { combine(b, options) fails problem }
 
   prove every s in 0..a.size { identical(entry_of(a[s]), entry_of(b[s])) } by {
     same_entry(a[s], b[s])
   }
 
   prove identical(in_order(a), in_order(b))
+}
+
+// Nor does the order of the items in a pile.
+pub proof fn item_order_is_ignored<Item: Owned + Copy + Ordered + Key + Shown>(
+  a: [Sorting<Item>],
+  b: [Sorting<Item>],
+  options: Options,
+) {
+  require a.size == b.size
+  require every s in 0..a.size {
+    a[s].sorter == b[s].sorter and has_same_piles(a[s].piles, b[s].piles)
+  }
+
+  claim if combine(a, options) returns first {
+    combine(b, options) returns second and identical(first, second)
+  }
+
+  claim if combine(a, options) fails problem { combine(b, options) fails problem }
+
+  prove every s in 0..a.size { identical(entry_of(a[s]), entry_of(b[s])) } by {
+    same_entry_by_items(a[s], b[s])
+  }
+
+  prove identical(in_order(a), in_order(b))
+}
+
+spec fn has_same_piles<Item: Exact>(a: [List<Item>], b: [List<Item>]) -> Bool {
+  a.size == b.size and every p in 0..a.size { is_permutation(a[p], b[p]) }
+}
+
+// Generic code is only proved for the types that it's used with, so this uses Texts and Ints.
+pub fn both_kinds_of_item(texts: [Sorting<Text>], numbers: [Sorting<Int>], options: Options) {
+  all_laws(texts, options)
+  all_laws(numbers, options)
+}
+
+fn all_laws<Item: Owned + Copy + Ordered + Key + Shown>(
+  sortings: [Sorting<Item>],
+  options: Options,
+) {
+  _ = combine(sortings, options)
+  proof {
+    order_is_ignored(sortings, sortings, options)
+    pile_order_is_ignored(sortings, sortings, options)
+    item_order_is_ignored(sortings, sortings, options)
+  }
 }
 
 // Wherever a grouping puts the items that a sorting omitted, that sorting is no more or less at
@@ -45,14 +103,14 @@ pub proof fn omissions_are_neutral(sorting: [Size?], a: [Size?], b: [Size?]) {
   }
 }
 
-proof fn same_order(a: [Sorting<Text>], b: [Sorting<Text>]) {
+proof fn same_order<Item: Owned + Copy + Ordered>(a: [Sorting<Item>], b: [Sorting<Item>]) {
   require is_permutation(a, b)
   claim identical(in_order(a), in_order(b))
 
   sorts_alike(a.map(sorting => entry_of(sorting)), b.map(sorting => entry_of(sorting)))
 }
 
-proof fn same_entry(a: Sorting<Text>, b: Sorting<Text>) {
+proof fn same_entry<Item: Owned + Copy + Ordered>(a: Sorting<Item>, b: Sorting<Item>) {
   require a.sorter == b.sorter, is_permutation(a.piles, b.piles)
   claim identical(entry_of(a), entry_of(b))
 
@@ -61,6 +119,32 @@ proof fn same_entry(a: Sorting<Text>, b: Sorting<Text>) {
   permutation_filter(a.piles, b.piles, pile => not pile.is_empty())
   permutation_map(filled_a, filled_b, pile => ascending(pile))
   sorts_alike(filled_a.map(pile => ascending(pile)), filled_b.map(pile => ascending(pile)))
+}
+
+proof fn same_entry_by_items<Item: Owned + Copy + Ordered>(a: Sorting<Item>, b: Sorting<Item>) {
+  require a.sorter == b.sorter, has_same_piles(a.piles, b.piles)
+  claim identical(entry_of(a), entry_of(b))
+
+  same_sorted_piles(a.piles, b.piles)
+  sorts_alike(
+    a.piles.filter(pile => not pile.is_empty()).map(pile => ascending(pile)),
+    b.piles.filter(pile => not pile.is_empty()).map(pile => ascending(pile)),
+  )
+}
+
+proof fn same_sorted_piles<Item: Owned + Copy + Ordered>(a: [List<Item>], b: [List<Item>]) {
+  require has_same_piles(a, b)
+  decreases a.size
+  claim identical(
+    a.filter(pile => not pile.is_empty()).map(pile => ascending(pile)),
+    b.filter(pile => not pile.is_empty()).map(pile => ascending(pile)),
+  )
+
+  if a.size > 0 {
+    same_sorted_piles(a[..a.size - 1], b[..b.size - 1])
+    sorts_alike(a[a.size - 1], b[b.size - 1])
+    permutation_size(a[a.size - 1], b[b.size - 1])
+  }
 }
 
 proof fn sorts_alike<T: Owned + Copy + Ordered>(a: [T], b: [T]) {
