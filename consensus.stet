@@ -9,6 +9,7 @@ import ./core/board
 import ./core/camps
 import ./core/firmness
 import ./core/grouping { is_complete, total_disputed }
+import ./core/labels
 import ./core/search
 import ./core/study { Entry, Study }
 import ./core/tally
@@ -68,8 +69,7 @@ pub fn from_labels<Item: Owned + Copy, Label: Key + Copy>(
   sorter: Str,
   labeled: [(Item, Label)],
 ) -> Sorting<Item> {
-  piles = labeled.group_by(pair => pair.1).map((_, pairs) => pairs.map(pair => pair.0))
-  Sorting { sorter, piles }
+  Sorting { sorter, piles: labels.piles(labeled) }
 }
 
 // Searches for the grouping that disagrees least with the sortings, which may omit items.

@@ -1,7 +1,8 @@
 // Laws that compare two calls. This file is only here for its proofs.
 
-import ./consensus { Options, Sorting, combine }
+import ./consensus { Options, Sorting, combine, from_labels }
 import ./core/grouping { disputed_pairs, is_disputed }
+import ./core/labels { is_relabeling }
 import ./core/study { ascending, entry_of, in_order }
 
 // The order of the sortings never affects the result, or the problem that's reported.
@@ -72,10 +73,27 @@ spec fn has_same_piles<Item: Exact>(a: [List<Item>], b: [List<Item>]) -> Bool {
   a.size == b.size and every p in 0..a.size { is_permutation(a[p], b[p]) }
 }
 
+// Renaming the piles, even from Texts to numbers, gives the very same sorting.
+pub proof fn labels_are_ignored<Item: Owned + Copy, A: Key + Copy, B: Key + Copy>(
+  sorter: Str,
+  a: [(Item, A)],
+  b: [(Item, B)],
+) {
+  require is_relabeling(a, b)
+  claim identical(from_labels(sorter, a), from_labels(sorter, b))
+
+  labels.same_piles(a, b)
+}
+
 // Generic code is only proved for the types that it's used with, so this uses Texts and Ints.
 pub fn both_kinds_of_item(texts: [Sorting<Text>], numbers: [Sorting<Int>], options: Options) {
   all_laws(texts, options)
   all_laws(numbers, options)
+}
+
+pub fn both_kinds_of_label(named: [(Int, Text)], numbered: [(Int, Int)]) {
+  _ = from_labels("", named)
+  proof if is_relabeling(named, numbered) { labels_are_ignored("", named, numbered) }
 }
 
 fn all_laws<Item: Owned + Copy + Ordered + Key + Shown>(
