@@ -11,8 +11,9 @@ import ./core/firmness
 import ./core/grouping { is_complete, total_disputed }
 import ./core/labels
 import ./core/search
-import ./core/study { Entry, Study }
+import ./core/study { Study }
 import ./core/tally
+import ./core/terms { are_valid }
 
 pub type Sorting<Item: Owned> = study.Sorting<Item>
 pub type Problem = study.Problem
@@ -77,14 +78,13 @@ pub fn combine<Item: Owned + Copy + Ordered + Key + Shown>(
   sortings: [Sorting<Item>],
   options: Options = Options {},
 ) -> Consensus<Item> fails Problem {
-  combine_in_order(study.in_order(sortings), options)
+  // It only refuses a repeated sorter or item.
+  claim succeeds == are_valid(sortings)
+
+  report(study.of(sortings), options)
 }
 
-fn combine_in_order<Item: Owned + Copy + Ordered + Key + Shown>(
-  entries: [Entry<Item>],
-  options: Options,
-) -> Consensus<Item> {
-  evidence = study.numbered(entries)
+fn report<Item: Owned + Copy>(take evidence: Study<Item>, options: Options) -> Consensus<Item> {
   best = search.best_grouping(evidence.sortings, evidence.items.size)
   cores = firmness.cores(evidence.sortings, best.grouping, options.firm_percent)
   wavering = firmness.wavering(evidence.sortings, best.grouping, cores)

@@ -1,6 +1,9 @@
 // Checks the caller's sortings, and numbers their items and piles for the rest of the package.
 
 import ./grouping { Grouping }
+import ./terms { are_together, are_valid, has_repeat, items_in, was_sorted }
+
+part proofs/ordering
 
 // One sorter's piles, or one clustering run's clusters. An item that's in no pile was omitted.
 pub data Sorting<Item: Owned> { sorter: Text, piles: List<List<Item>> }
@@ -35,6 +38,18 @@ pub fn Study.piles<Item: Owned + Copy>(self, places: [Size?]) -> List<List<Item>
   grouping.piles(places).map(pile => @named(pile))
 }
 
+// Checks and numbers the sortings.
+pub fn of<Item: Owned + Copy + Ordered + Key + Shown>(sortings: [Sorting<Item>]) -> Study<Item> {
+  claim succeeds == are_valid(sortings)
+  claim if succeeds {
+    every item: Item { result.items.has(item) == was_sorted(sortings, item) }
+  }
+
+  entries = in_order(sortings)
+  proof nothing_is_lost(sortings, entries)
+  numbered(entries)
+}
+
 // A sorting in a form that can be ordered. The piles come first, so that a sorter's name only
 // decides between sortings that are the same.
 pub type Entry<Item: Owned> = (List<List<Item>>, Text)
@@ -58,14 +73,25 @@ pub fn ascending<T: Owned + Copy + Ordered>(values: [T]) -> List<T> {
 }
 
 pub fn numbered<Item: Owned + Copy + Ordered + Key + Shown>(entries: [Entry<Item>]) -> Study<Item> {
-  var known = Set<Item>()
-  for (piles, _) in entries {
-    for pile in piles { known.extend(pile) }
+  claim succeeds
+    == (entries.all_distinct(entry => entry.1)
+      and every entry in entries { not has_repeat(entry.0) })
+  claim if succeeds {
+    every item: Item {
+      result.items.has(item) == any entry in entries { items_in(entry.0).has(item) }
+    }
   }
 
-  items = known.keys().sorted()
+  items = all_items(entries)
   var seen = Set<Text>(), sorters = List<Text>(), sortings = List<Grouping>()
-  for (piles, sorter) in entries {
+  for at, (piles, sorter) in entries {
+    invariant every name: Text {
+      seen.has(name) == any e in 0..at { entries[e].1 == name }
+    }
+
+    invariant entries[..at].all_distinct(entry => entry.1)
+    invariant every e in 0..at { not has_repeat(entries[e].0) }
+
     if not seen.add(sorter) { fail Problem.repeated_sorter(sorter) }
     pile_of = pile_numbers(sorter, piles)
 
@@ -78,13 +104,37 @@ pub fn numbered<Item: Owned + Copy + Ordered + Key + Shown>(entries: [Entry<Item
   Study { items, sorters, sortings }
 }
 
+fn all_items<Item: Owned + Copy + Ordered + Key>(entries: [Entry<Item>]) -> List<Item> {
+  claim every item: Item {
+    result.has(item) == any entry in entries { items_in(entry.0).has(item) }
+  }
+
+  var known = Set<Item>()
+  for at, (piles, _) in entries {
+    invariant every item: Item {
+      known.has(item) == any e in 0..at { items_in(entries[e].0).has(item) }
+    }
+
+    known.extend(piles.flatten())
+  }
+
+  ascending(known.keys())
+}
+
 fn pile_numbers<Item: Owned + Copy + Key + Shown>(
   sorter: Str,
   piles: [List<Item>],
 ) -> Map<Item, Size> {
+  claim fails == has_repeat(piles)
+
   var pile_of = Map<Item, Size>()
   for number, pile in piles {
-    for item in pile {
+    invariant pile_of.entry_list().map(entry => entry.key) == items_in(piles[..number])
+
+    for at, item in pile {
+      invariant pile_of.entry_list().map(entry => entry.key)
+        == items_in(piles[..number]) + pile[..at]
+
       if pile_of.put(item, number) is not none { fail Problem.repeated_item(sorter, "{item}") }
     }
   }

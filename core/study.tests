@@ -1,4 +1,4 @@
-fn study_of(sortings: [Sorting<Text>]) -> Study<Text> { numbered(in_order(sortings)) }
+fn study_of(sortings: [Sorting<Text>]) -> Study<Text> { of(sortings) }
 
 test "items and piles are numbered in order, and an omitted item has no pile" {
   study = study_of([
@@ -27,4 +27,5 @@ test "an item can't be sorted twice, in one pile or in two" {
 test "a sorter can't have two sortings" {
   sorting = Sorting<Text> { sorter: "Ann", piles: [] }
   expect study_of([sorting, sorting]) fails :repeated_sorter("Ann")
+  expect "{Problem.repeated_sorter("Ann")}" == "Ann has more than one sorting"
 }

@@ -1,0 +1,24 @@
+// SPEC.md's terms, in the caller's own items and piles. Only claims use these, and they call none
+// of the package's code.
+
+import ./study { Sorting }
+
+pub spec fn items_in<Item: Exact>(piles: [List<Item>]) -> [Item] { piles.flat_map(pile => pile) }
+
+pub spec fn has_repeat<Item: Exact>(piles: [List<Item>]) -> Bool {
+  not items_in(piles).all_distinct(item => item)
+}
+
+pub spec fn are_together<Item: Exact>(piles: [List<Item>], a: Item, b: Item) -> Bool {
+  any pile in piles { pile.has(a) and pile.has(b) }
+}
+
+// Whether no sorter has two sortings, and no sorting has an item twice.
+pub spec fn are_valid<Item: Owned>(sortings: [Sorting<Item>]) -> Bool {
+  sortings.all_distinct(sorting => sorting.sorter)
+    and every sorting in sortings { not has_repeat(sorting.piles) }
+}
+
+pub spec fn was_sorted<Item: Owned>(sortings: [Sorting<Item>], item: Item) -> Bool {
+  any sorting in sortings { items_in(sorting.piles).has(item) }
+}
