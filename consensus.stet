@@ -10,10 +10,11 @@ import ./core/camps
 import ./core/firmness
 import ./core/grouping { is_complete, total_disputed }
 import ./core/labels
+import ./core/naming
 import ./core/search
 import ./core/study { Study }
 import ./core/tally
-import ./core/terms { are_valid }
+import ./core/terms { are_valid, times_listed, was_sorted }
 
 pub type Sorting<Item: Owned> = study.Sorting<Item>
 pub type Problem = study.Problem
@@ -81,25 +82,45 @@ pub fn combine<Item: Owned + Copy + Ordered + Key + Shown>(
   // It only refuses a repeated sorter or item.
   claim succeeds == are_valid(sortings)
 
+  // Each item that anyone sorted is in exactly one group, and the groups have nothing else.
+  claim if succeeds {
+    every item: Item {
+      times_listed(result.groups, item) == Int(was_sorted(sortings, item))
+    }
+  }
+
+  claim if succeeds {
+    every group in result.groups { group.size > 0 }
+  }
+
   report(study.of(sortings), options)
 }
 
 fn report<Item: Owned + Copy>(take evidence: Study<Item>, options: Options) -> Consensus<Item> {
+  claim every item: Item {
+    times_listed(result.groups, item) == Int(evidence.items.has(item))
+  }
+
+  claim every group in result.groups { group.size > 0 }
+
   best = search.best_grouping(evidence.sortings, evidence.items.size)
   cores = firmness.cores(evidence.sortings, best.grouping, options.firm_percent)
   wavering = firmness.wavering(evidence.sortings, best.grouping, cores)
   dissenters = camps.find(evidence.sortings, best.grouping, options.min_camp_percent)
 
   Consensus {
-    groups: evidence.piles(best.grouping),
+    groups: naming.piles(best.grouping, evidence.items),
     disagreements: best.disagreements,
-    cores: cores.map(core => Core { group: core.group, items: evidence.named(core.items) }),
+    cores: cores.map(core => Core {
+      group: core.group,
+      items: naming.named(core.items, evidence.items),
+    }),
     wavering: wavering.map(each => {
       Wavering { item: evidence.items[each.item], home: each.home, second_home: each.second_home }
     }),
     camps: dissenters.map(camp => {
       sorters = camp.members.map(member => evidence.sorters[member])
-      Camp { sorters: sorters.sorted(), groups: evidence.piles(camp.view) }
+      Camp { sorters: sorters.sorted(), groups: naming.piles(camp.view, evidence.items) }
     }),
     evidence,
   }

@@ -9,6 +9,8 @@ import ./grouping
 
 // Afterward every item is on the board, and it wouldn't help to move one or to merge two groups.
 pub fn settle(edit board: Board, percent: Int) {
+  claim board.group_of.size == old board.group_of.size
+
   items = List<Size>.filled_by(board.group_of.size, item => item)
   loop {
     settle_items(edit board, items, percent)

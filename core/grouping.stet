@@ -1,5 +1,7 @@
 // Groupings of numbered items, and the measure of how much they disagree.
 
+import ./terms { times_listed }
+
 // For each item, the number of its pile, or none if the item was left out.
 pub type Grouping = List<Size?>
 
@@ -17,6 +19,10 @@ pub spec fn is_complete(grouping: [Size?]) -> Bool {
   every place in grouping { place is not none }
 }
 
+pub spec fn is_placed(grouping: [Size?], item: Int) -> Bool {
+  0 <= item < grouping.size and grouping[item] is not none
+}
+
 // Gives each omitted item a pile of its own.
 pub fn completed(grouping: [Size?]) -> Grouping {
   claim result.size == grouping.size and is_complete(result)
@@ -28,8 +34,17 @@ pub fn completed(grouping: [Size?]) -> Grouping {
 
 // Lists each pile's items in order. The piles are in the order of their first items.
 pub fn piles(grouping: [Size?]) -> List<List<Size>> {
+  claim every pile in result { pile.size > 0 }
+  claim every item: Size { times_listed(result, item) == Int(is_placed(grouping, item)) }
+
   var members = Map<Size, List<Size>>()
   for item, place in grouping {
+    invariant every _, pile in members { pile.size > 0 }
+    invariant every other: Size {
+      members.entry_list().sum(entry => entry.value.count_of(other))
+        == Int(other < item and is_placed(grouping, other))
+    }
+
     if place is some(pile) { members.get_or_insert(pile, []).push(item) }
   }
 

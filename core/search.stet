@@ -22,6 +22,10 @@ pub spec fn Candidate.is_scored(self, sortings: [Grouping]) -> Bool {
 
 pub fn best_grouping(sortings: [Grouping], item_count: Size) -> Candidate {
   claim result.is_scored(sortings)
+  claim if every sorting in sortings { sorting.size == item_count } {
+    result.grouping.size == item_count
+  }
+
   claim every sorting in sortings {
     if is_complete(sorting) { result.disagreements <= total_disputed(sortings, sorting) }
   }
@@ -43,6 +47,7 @@ pub fn rough_grouping(sortings: [Grouping], item_count: Size) -> Grouping {
 
 fn scored(sortings: [Grouping], proposal: [Size?]) -> Candidate {
   claim result.is_scored(sortings)
+  claim result.grouping.size == proposal.size
   claim if is_complete(proposal) { result.grouping == proposal }
 
   whole = completed(proposal)
@@ -51,6 +56,8 @@ fn scored(sortings: [Grouping], proposal: [Size?]) -> Candidate {
 
 // Settles an empty board and each of the best few sortings, and then shakes the best outcome.
 fn explore(sortings: [Grouping], item_count: Size, given: [Candidate]) -> Grouping {
+  claim if every sorting in sortings { sorting.size == item_count } { result.size == item_count }
+
   var best = Board(sortings, item_count)
   descent.settle(edit best, half)
 

@@ -22,20 +22,19 @@ Problem is Shown {
 }
 
 // An item's number is its position in `items`, which is sorted. sorters[s] made sortings[s].
-pub data Study<Item: Owned> { items: List<Item>, sorters: List<Text>, sortings: List<Grouping> }
+pub type Study<Item: Owned> {
+  pub readonly items: List<Item>,
+  pub readonly sorters: List<Text>,
+  pub readonly sortings: List<Grouping>,
+}
+  claim @items.all_distinct(item => item)
+  claim every sorting in @sortings { sorting.size == @items.size }
+
+pub Study is Equal
 
 pub fn Study.number_of<Item: Owned + Ordered>(self, item: Item) -> Size? {
   number = @items.partition_point(other => other < item)
   if number < @items.size and @items[number] == item { number } else { none }
-}
-
-pub fn Study.named<Item: Owned + Copy>(self, numbers: [Size]) -> List<Item> {
-  numbers.map(number => @items[number])
-}
-
-// Lists a grouping's piles as the caller's items.
-pub fn Study.piles<Item: Owned + Copy>(self, places: [Size?]) -> List<List<Item>> {
-  grouping.piles(places).map(pile => @named(pile))
 }
 
 // Checks and numbers the sortings.
@@ -105,6 +104,7 @@ pub fn numbered<Item: Owned + Copy + Ordered + Key + Shown>(entries: [Entry<Item
 }
 
 fn all_items<Item: Owned + Copy + Ordered + Key>(entries: [Entry<Item>]) -> List<Item> {
+  claim result.all_distinct(item => item)
   claim every item: Item {
     result.has(item) == any entry in entries { items_in(entry.0).has(item) }
   }

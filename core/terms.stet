@@ -5,6 +5,10 @@ import ./study { Sorting }
 
 pub spec fn items_in<Item: Exact>(piles: [List<Item>]) -> [Item] { piles.flat_map(pile => pile) }
 
+pub spec fn times_listed<Item: Exact>(piles: [List<Item>], item: Item) -> Int {
+  piles.sum(pile => pile.count_of(item))
+}
+
 pub spec fn has_repeat<Item: Exact>(piles: [List<Item>]) -> Bool {
   not items_in(piles).all_distinct(item => item)
 }
