@@ -7,7 +7,7 @@ pub module
 
 import ./core/board
 import ./core/camps
-import ./core/firmness
+import ./core/firmness { is_at_home, times_firm, times_wavering }
 import ./core/grouping { is_complete, total_disputed }
 import ./core/labels
 import ./core/naming
@@ -93,6 +93,18 @@ pub fn combine<Item: Owned + Copy + Ordered + Key + Shown>(
     every group in result.groups { group.size > 0 }
   }
 
+  // It's also in exactly one core, or else is listed once as wavering.
+  claim if succeeds {
+    every item: Item {
+      times_firm(result.cores, item) + times_wavering(result.wavering, item)
+        == Int(was_sorted(sortings, item))
+    }
+  }
+
+  claim if succeeds {
+    every core in result.cores { is_at_home(core, result.groups) }
+  }
+
   report(study.of(sortings), options)
 }
 
@@ -102,22 +114,23 @@ fn report<Item: Owned + Copy>(take evidence: Study<Item>, options: Options) -> C
   }
 
   claim every group in result.groups { group.size > 0 }
+  claim every item: Item {
+    times_firm(result.cores, item) + times_wavering(result.wavering, item)
+      == Int(evidence.items.has(item))
+  }
+
+  claim every core in result.cores { is_at_home(core, result.groups) }
 
   best = search.best_grouping(evidence.sortings, evidence.items.size)
-  cores = firmness.cores(evidence.sortings, best.grouping, options.firm_percent)
-  wavering = firmness.wavering(evidence.sortings, best.grouping, cores)
+  (cores, wavering) =
+    firmness.divide(evidence.sortings, best.grouping, evidence.items, options.firm_percent)
   dissenters = camps.find(evidence.sortings, best.grouping, options.min_camp_percent)
 
   Consensus {
     groups: naming.piles(best.grouping, evidence.items),
     disagreements: best.disagreements,
-    cores: cores.map(core => Core {
-      group: core.group,
-      items: naming.named(core.items, evidence.items),
-    }),
-    wavering: wavering.map(each => {
-      Wavering { item: evidence.items[each.item], home: each.home, second_home: each.second_home }
-    }),
+    cores,
+    wavering,
     camps: dissenters.map(camp => {
       sorters = camp.members.map(member => evidence.sorters[member])
       Camp { sorters: sorters.sorted(), groups: naming.piles(camp.view, evidence.items) }

@@ -2,8 +2,10 @@
 
 import ./board { Board, Link }
 import ./descent
-import ./grouping { Grouping }
+import ./grouping { Grouping, is_placed }
+import ./naming
 import ./tally { Tally }
+import ./terms { times_listed }
 
 // Items that the sorters kept together. `group` is a position in the consensus's groups.
 pub data Core<Item: Owned> { group: Size, items: List<Item> }
@@ -12,12 +14,75 @@ pub data Core<Item: Owned> { group: Size, items: List<Item> }
 // share of the time, or none if nobody put it with any item outside its own group.
 pub data Wavering<Item: Owned> { item: Item, home: Link, second_home: Link? }
 
+pub spec fn times_firm<Item: Owned>(firm: [Core<Item>], item: Item) -> Int {
+  times_listed(firm.map(core => core.items), item)
+}
+
+pub spec fn times_wavering<Item: Owned>(drifters: [Wavering<Item>], item: Item) -> Int {
+  drifters.map(each => each.item).count_of(item)
+}
+
+// Whether a core has items, and they're all in its own group.
+pub spec fn is_at_home<Item: Owned>(core: Core<Item>, groups: [List<Item>]) -> Bool {
+  core.group < groups.size
+    and core.items.size > 0
+    and every item in core.items { groups[core.group].has(item) }
+}
+
+// Returns the cores and the wavering items, by name.
+pub fn divide<Item: Owned + Copy>(
+  sortings: [Grouping],
+  consensus: [Size?],
+  names: [Item],
+  percent: Int,
+) -> (List<Core<Item>>, List<Wavering<Item>>) {
+  proved require consensus.size == names.size, names.all_distinct(name => name)
+  claim every item: Item {
+    times_firm(result.0, item) + times_wavering(result.1, item) == Int(names.has(item))
+  }
+
+  claim if naming.piles(consensus, names) returns groups {
+    every core in result.0 { is_at_home(core, groups) }
+  }
+
+  firm = cores(sortings, consensus, percent)
+  drifters = wavering(sortings, consensus, firm)
+  named_firm = firm.map(core => Core { group: core.group, items: naming.named(core.items, names) })
+  named_drifters = drifters.map(each => {
+    Wavering { item: names[each.item], home: each.home, second_home: each.second_home }
+  })
+
+  proof {
+    naming.same_times_listed(
+      named_firm.map(core => core.items),
+      firm.map(core => core.items),
+      names,
+    )
+    naming.same_counts(
+      named_drifters.map(each => each.item),
+      drifters.map(each => each.item),
+      names,
+    )
+  }
+
+  (named_firm, named_drifters)
+}
+
 // Returns the cores in the order of their groups, and then of their first items.
-pub fn cores(sortings: [Grouping], consensus: [Size?], percent: Int) -> List<Core<Size>> {
+fn cores(sortings: [Grouping], consensus: [Size?], percent: Int) -> List<Core<Size>> {
+  claim every item: Size { times_firm(result, item) <= Int(is_placed(consensus, item)) }
+  claim every core in result { is_at_home(core, grouping.piles(consensus)) }
+
   groups = grouping.piles(consensus)
   solitude = times_alone(sortings, consensus.size)
   var board = Board.arranged(sortings, consensus), found = List<Core<Size>>()
   for group, members in groups {
+    invariant every item: Size {
+      times_firm(found, item) <= times_listed(groups[..group], item)
+    }
+
+    invariant every core in found { is_at_home(core, groups) }
+
     // An item may be alone because sorters set it apart, or because each put it somewhere else.
     if members is [item] {
       if solitude[item].reaches(percent) { found.push(Core { group, items: members }) }
@@ -26,7 +91,14 @@ pub fn cores(sortings: [Grouping], consensus: [Size?], percent: Int) -> List<Cor
 
     // Items can keep together and still drift as one, so a lesser set also has to stay at home.
     sets = firm_sets(sortings, members, percent)
-    for items in sets {
+    for at, items in sets {
+      invariant every item: Size {
+        times_firm(found, item)
+          <= times_listed(groups[..group], item) + times_listed(sets[..at], item)
+      }
+
+      invariant every core in found { is_at_home(core, groups) }
+
       is_largest = sets.count(other => other.size >= items.size) == 1
       if is_largest or not drifts(edit board, items, percent) { found.push(Core { group, items }) }
     }
@@ -36,14 +108,18 @@ pub fn cores(sortings: [Grouping], consensus: [Size?], percent: Int) -> List<Cor
 }
 
 // Returns the items that are in none of the cores, in order.
-pub fn wavering(
-  sortings: [Grouping],
-  consensus: [Size?],
-  firm: [Core<Size>],
-) -> List<Wavering<Size>> {
+fn wavering(sortings: [Grouping], consensus: [Size?], firm: [Core<Size>]) -> List<Wavering<Size>> {
+  claim every item: Size {
+    times_wavering(result, item) == Int(item < consensus.size and times_firm(firm, item) == 0)
+  }
+
   in_cores = Set.of(firm.flat_map(core => core.items))
   var board = Board.arranged(sortings, consensus), found = List<Wavering<Size>>()
   for item in 0..consensus.size {
+    invariant every other: Size {
+      times_wavering(found, other) == Int(other < item and not in_cores.has(other))
+    }
+
     if in_cores.has(item) { continue }
     group = board.group_of[item] else panic("a consensus places every item")
     board.lift(item)
@@ -62,6 +138,12 @@ pub fn wavering(
 
 // Finds sets of two or more members, in which each one's tally with the rest reaches `percent`.
 fn firm_sets(sortings: [Grouping], members: [Size], percent: Int) -> List<List<Size>> {
+  proved require members.all_distinct(item => item)
+  claim every item: Size { times_listed(result, item) <= members.count_of(item) }
+  claim every set in result {
+    set.size >= 2 and every item in set { members.has(item) }
+  }
+
   within = sortings.map(sorting => grouping.renumbered(members.map(item => sorting[item])))
 
   // Wearing the whole group down can't split it in the middle, and building it up from nothing can
@@ -72,7 +154,15 @@ fn firm_sets(sortings: [Grouping], members: [Size], percent: Int) -> List<List<S
   descent.settle(edit built, percent)
   best = if built.inside.merit(percent) > worn.inside.merit(percent) { built } else { worn }
 
-  grouping.piles(best.group_of).filter(set => set.size >= 2).map(set => set.map(at => members[at]))
+  sets = naming.piles(best.group_of, members)
+  prove best.group_of.size == members.size
+  prove every item: Size {
+    times_listed(sets.filter(set => set.size >= 2), item) <= times_listed(sets, item)
+  } by {
+    filter_sum(sets, set => set.size >= 2, set => set.count_of(item))
+  }
+
+  sets.filter(set => set.size >= 2)
 }
 
 // Whether a set was with another group too often to be firmly apart from it. A smaller group

@@ -34,12 +34,15 @@ pub fn completed(grouping: [Size?]) -> Grouping {
 
 // Lists each pile's items in order. The piles are in the order of their first items.
 pub fn piles(grouping: [Size?]) -> List<List<Size>> {
-  claim every pile in result { pile.size > 0 }
+  claim every pile in result { pile.size > 0 and pile.all_distinct(item => item) }
   claim every item: Size { times_listed(result, item) == Int(is_placed(grouping, item)) }
 
   var members = Map<Size, List<Size>>()
   for item, place in grouping {
-    invariant every _, pile in members { pile.size > 0 }
+    invariant every _, pile in members {
+      pile.size > 0 and pile.all_distinct(other => other) and every other in pile { other < item }
+    }
+
     invariant every other: Size {
       members.entry_list().sum(entry => entry.value.count_of(other))
         == Int(other < item and is_placed(grouping, other))
