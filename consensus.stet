@@ -8,13 +8,13 @@ pub module
 import ./core/board
 import ./core/camps
 import ./core/firmness { is_at_home, times_firm, times_wavering }
-import ./core/grouping { is_complete, total_disputed }
+import ./core/grouping { Grouping, is_complete, total_disputed }
 import ./core/labels
-import ./core/naming
+import ./core/naming { stands_for }
 import ./core/search
 import ./core/study { Study }
 import ./core/tally
-import ./core/terms { are_valid, times_listed, was_sorted }
+import ./core/terms { are_valid, omits_nothing, times_listed, total_disputes, was_sorted }
 
 pub type Sorting<Item: Owned> = study.Sorting<Item>
 pub type Problem = study.Problem
@@ -105,7 +105,23 @@ pub fn combine<Item: Owned + Copy + Ordered + Key + Shown>(
     every core in result.cores { is_at_home(core, result.groups) }
   }
 
-  report(study.of(sortings), options)
+  // `disagreements` is the count for these groups and the caller's sortings, pair by pair.
+  claim if succeeds {
+    result.disagreements == total_disputes(sortings, result.groups)
+  }
+
+  // No sorting that has every item disagrees with the sortings less than these groups do.
+  claim if succeeds {
+    every sorting in sortings {
+      if omits_nothing(sorting, sortings) {
+        total_disputes(sortings, result.groups) <= total_disputes(sortings, sorting.piles)
+      }
+    }
+  }
+
+  evidence = study.of(sortings)
+  proof study.complete_sortings_compete(sortings, evidence)
+  report(evidence, options)
 }
 
 fn report<Item: Owned + Copy>(take evidence: Study<Item>, options: Options) -> Consensus<Item> {
@@ -120,6 +136,12 @@ fn report<Item: Owned + Copy>(take evidence: Study<Item>, options: Options) -> C
   }
 
   claim every core in result.cores { is_at_home(core, result.groups) }
+  claim identical(result.evidence, evidence)
+  claim any places: Grouping {
+    is_complete(places)
+      and stands_for(places, result.groups, evidence.items)
+      and result.disagreements == total_disputed(evidence.sortings, places)
+  }
 
   best = search.best_grouping(evidence.sortings, evidence.items.size)
   (cores, wavering) =

@@ -1,6 +1,6 @@
 // Groupings of numbered items, and the measure of how much they disagree.
 
-import ./terms { times_listed }
+import ./terms { are_together, times_listed }
 
 // For each item, the number of its pile, or none if the item was left out.
 pub type Grouping = List<Size?>
@@ -23,6 +23,10 @@ pub spec fn is_placed(grouping: [Size?], item: Int) -> Bool {
   0 <= item < grouping.size and grouping[item] is not none
 }
 
+pub spec fn share_a_pile(grouping: [Size?], a: Int, b: Int) -> Bool {
+  is_placed(grouping, a) and is_placed(grouping, b) and grouping[a] == grouping[b]
+}
+
 // Gives each omitted item a pile of its own.
 pub fn completed(grouping: [Size?]) -> Grouping {
   claim result.size == grouping.size and is_complete(result)
@@ -36,6 +40,9 @@ pub fn completed(grouping: [Size?]) -> Grouping {
 pub fn piles(grouping: [Size?]) -> List<List<Size>> {
   claim every pile in result { pile.size > 0 and pile.all_distinct(item => item) }
   claim every item: Size { times_listed(result, item) == Int(is_placed(grouping, item)) }
+  claim every a: Size {
+    every b: Size { are_together(result, a, b) == share_a_pile(grouping, a, b) }
+  }
 
   var members = Map<Size, List<Size>>()
   for item, place in grouping {
@@ -46,6 +53,13 @@ pub fn piles(grouping: [Size?]) -> List<List<Size>> {
     invariant every other: Size {
       members.entry_list().sum(entry => entry.value.count_of(other))
         == Int(other < item and is_placed(grouping, other))
+    }
+
+    invariant every pile: Size {
+      every other: Size {
+        (members.get(pile) is some(items) and items.has(other))
+          == (other < item and grouping[other] == pile)
+      }
     }
 
     if place is some(pile) { members.get_or_insert(pile, []).push(item) }

@@ -1,7 +1,7 @@
 // Turns numbers back into what they stand for. A number is a position in a list of names.
 
-import ./grouping { is_complete }
-import ./terms { times_listed }
+import ./grouping { is_complete, share_a_pile }
+import ./terms { are_together, times_listed }
 
 pub fn named<Name: Owned + Copy>(numbers: [Size], names: [Name]) -> List<Name> {
   claim is_naming(result, numbers, names)
@@ -23,10 +23,25 @@ pub fn piles<Name: Owned + Copy>(places: [Size?], names: [Name]) -> List<List<Na
     every name: Name { times_listed(result, name) == Int(names.has(name)) }
   }
 
+  claim if fits { stands_for(places, result, names) }
+
   numbered = grouping.piles(places)
   listed = numbered.map(pile => named(pile, names))
-  proof if fits { same_times_listed(listed, numbered, names) }
+  proof if fits {
+    same_times_listed(listed, numbered, names)
+    same_pairs(listed, numbered, names)
+  }
+
   listed
+}
+
+// Whether a grouping includes the same items as some piles, and puts the same ones together.
+pub spec fn stands_for<Name: Exact>(places: [Size?], piles: [List<Name>], names: [Name]) -> Bool {
+  places.size == names.size and every a in 0..names.size {
+    every b in 0..names.size {
+      share_a_pile(places, a, b) == are_together(piles, names[a], names[b])
+    }
+  }
 }
 
 pub spec fn is_naming<Name: Exact>(listed: [Name], numbers: [Size], names: [Name]) -> Bool {
@@ -61,6 +76,19 @@ pub proof fn same_times_listed<Name: Owned>(
     last = piles.size - 1
     same_times_listed(piles[..last], numbered[..last], names)
     same_counts(piles[last], numbered[last], names)
+  }
+}
+
+proof fn same_pairs<Name: Owned>(piles: [List<Name>], numbered: [List<Size>], names: [Name]) {
+  require names.all_distinct(name => name), are_namings(piles, numbered, names)
+  claim every a in 0..names.size {
+    every b in 0..names.size {
+      are_together(piles, names[a], names[b]) == are_together(numbered, Size(a), Size(b))
+    }
+  }
+
+  prove every p in 0..piles.size {
+    every number, name in names { piles[p].has(name) == numbered[p].has(Size(number)) }
   }
 }
 

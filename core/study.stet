@@ -1,9 +1,13 @@
 // Checks the caller's sortings, and numbers their items and piles for the rest of the package.
 
-import ./grouping { Grouping }
-import ./terms { are_together, are_valid, has_repeat, items_in, was_sorted }
+import ./grouping { Grouping, disputed_pairs, is_complete, is_disputed, total_disputed }
+import ./naming { stands_for }
+import ./terms {
+  are_together, are_valid, disputes, has_repeat, items_in, omits_nothing, total_disputes,
+  was_sorted,
+}
 
-part proofs/ordering
+part proofs/ordering, proofs/numbering
 
 // One sorter's piles, or one clustering run's clusters. An item that's in no pile was omitted.
 pub data Sorting<Item: Owned> { sorter: Text, piles: List<List<Item>> }
@@ -44,9 +48,35 @@ pub fn of<Item: Owned + Copy + Ordered + Key + Shown>(sortings: [Sorting<Item>])
     every item: Item { result.items.has(item) == was_sorted(sortings, item) }
   }
 
+  claim if succeeds { result.scores_as(sortings) }
+  claim if succeeds {
+    every sorting in sortings { result.includes(sorting.piles) }
+  }
+
   entries = in_order(sortings)
   proof nothing_is_lost(sortings, entries)
-  numbered(entries)
+  study = numbered(entries)
+  proof {
+    same_totals(sortings, entries, study)
+    every_sorting_counts(sortings, entries, study)
+  }
+
+  study
+}
+
+// Whether each complete grouping has as many disputes here as its groups do with the sortings.
+pub spec fn Study.scores_as<Item: Owned + Ordered>(self, given: [Sorting<Item>]) -> Bool {
+  every places: Grouping {
+    every groups: List<List<Item>> {
+      if is_complete(places) and stands_for(places, groups, @items) {
+        total_disputed(@sortings, places) == total_disputes(given, groups)
+      }
+    }
+  }
+}
+
+pub spec fn Study.includes<Item: Owned>(self, piles: [List<Item>]) -> Bool {
+  items_in(piles).size < 2 or any places in @sortings { stands_for(places, piles, @items) }
 }
 
 // A sorting in a form that can be ordered. The piles come first, so that a sorter's name only
@@ -81,6 +111,11 @@ pub fn numbered<Item: Owned + Copy + Ordered + Key + Shown>(entries: [Entry<Item
     }
   }
 
+  claim if succeeds { result.items.strictly_sorted((a, b) => a < b) }
+  claim if succeeds {
+    are_numberings(result.sortings, with_pairs(entries), result.items)
+  }
+
   items = all_items(entries)
   var seen = Set<Text>(), sorters = List<Text>(), sortings = List<Grouping>()
   for at, (piles, sorter) in entries {
@@ -90,6 +125,7 @@ pub fn numbered<Item: Owned + Copy + Ordered + Key + Shown>(entries: [Entry<Item
 
     invariant entries[..at].all_distinct(entry => entry.1)
     invariant every e in 0..at { not has_repeat(entries[e].0) }
+    invariant are_numberings(sortings, with_pairs(entries[..at]), items)
 
     if not seen.add(sorter) { fail Problem.repeated_sorter(sorter) }
     pile_of = pile_numbers(sorter, piles)
@@ -97,14 +133,30 @@ pub fn numbered<Item: Owned + Copy + Ordered + Key + Shown>(entries: [Entry<Item
     // With fewer than two items, a sorting says nothing about any pair.
     if pile_of.size < 2 { continue }
     sorters.push(sorter)
-    sortings.push(items.map(item => pile_of.get(item)))
+    places = items.map(item => pile_of.get(item))
+    prove stands_for(places, piles, items)
+    sortings.push(places)
   }
 
   Study { items, sorters, sortings }
 }
 
+// The piles of each entry that has a pair of items.
+spec fn with_pairs<Item: Exact>(entries: [(List<List<Item>>, Text)]) -> [List<List<Item>>] {
+  entries.map(entry => entry.0).filter(piles => items_in(piles).size >= 2)
+}
+
+spec fn are_numberings<Item: Exact>(
+  sortings: [Grouping],
+  given: [List<List<Item>>],
+  items: [Item],
+) -> Bool {
+  sortings.size == given.size
+    and every s in 0..given.size { stands_for(sortings[s], given[s], items) }
+}
+
 fn all_items<Item: Owned + Copy + Ordered + Key>(entries: [Entry<Item>]) -> List<Item> {
-  claim result.all_distinct(item => item)
+  claim result.all_distinct(item => item) and result.strictly_sorted((a, b) => a < b)
   claim every item: Item {
     result.has(item) == any entry in entries { items_in(entry.0).has(item) }
   }
@@ -126,12 +178,32 @@ fn pile_numbers<Item: Owned + Copy + Key + Shown>(
   piles: [List<Item>],
 ) -> Map<Item, Size> {
   claim fails == has_repeat(piles)
+  claim if succeeds { result.size == items_in(piles).size }
+  claim if succeeds {
+    every item: Item {
+      every p: Size {
+        (result.get(item) == p) == (p < piles.size and piles[p].has(item))
+      }
+    }
+  }
 
   var pile_of = Map<Item, Size>()
   for number, pile in piles {
     invariant pile_of.entry_list().map(entry => entry.key) == items_in(piles[..number])
+    invariant every other: Item {
+      every p: Size {
+        (pile_of.get(other) == p) == (p < number and piles[p].has(other))
+      }
+    }
 
     for at, item in pile {
+      invariant every other: Item {
+        every p: Size {
+          (pile_of.get(other) == p)
+            == ((p < number and piles[p].has(other)) or (p == number and pile[..at].has(other)))
+        }
+      }
+
       invariant pile_of.entry_list().map(entry => entry.key)
         == items_in(piles[..number]) + pile[..at]
 

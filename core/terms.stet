@@ -17,6 +17,15 @@ pub spec fn are_together<Item: Exact>(piles: [List<Item>], a: Item, b: Item) -> 
   any pile in piles { pile.has(a) and pile.has(b) }
 }
 
+// Of the pairs of items that are in the piles, how many the groups treat differently. An item that
+// the piles omit is in no pair.
+pub spec fn disputes<Item: Exact + Ordered>(piles: [List<Item>], groups: [List<Item>]) -> Int {
+  items = items_in(piles)
+  items.sum(
+    a => items.count(b => b < a and are_together(piles, a, b) != are_together(groups, a, b))
+  )
+}
+
 // Whether no sorter has two sortings, and no sorting has an item twice.
 pub spec fn are_valid<Item: Owned>(sortings: [Sorting<Item>]) -> Bool {
   sortings.all_distinct(sorting => sorting.sorter)
@@ -25,4 +34,18 @@ pub spec fn are_valid<Item: Owned>(sortings: [Sorting<Item>]) -> Bool {
 
 pub spec fn was_sorted<Item: Owned>(sortings: [Sorting<Item>], item: Item) -> Bool {
   any sorting in sortings { items_in(sorting.piles).has(item) }
+}
+
+// Whether the sorting has every item that any of them has.
+pub spec fn omits_nothing<Item: Owned>(sorting: Sorting<Item>, sortings: [Sorting<Item>]) -> Bool {
+  every item: Item {
+    if was_sorted(sortings, item) { items_in(sorting.piles).has(item) }
+  }
+}
+
+pub spec fn total_disputes<Item: Owned + Ordered>(
+  sortings: [Sorting<Item>],
+  groups: [List<Item>],
+) -> Int {
+  sortings.sum(sorting => disputes(sorting.piles, groups))
 }

@@ -16,6 +16,10 @@ proof fn nothing_is_lost<Item: Owned + Copy + Ordered>(
     any entry in entries { are_alike(entry.0, sorting.piles) }
   }
 
+  claim every groups: List<List<Item>> {
+    entries.sum(entry => disputes(entry.0, groups)) == total_disputes(sortings, groups)
+  }
+
   unordered = sortings.map(sorting => entry_of(sorting))
   prove every s in 0..sortings.size {
     unordered[s].1 == sortings[s].sorter and are_alike(unordered[s].0, sortings[s].piles)
@@ -25,6 +29,16 @@ proof fn nothing_is_lost<Item: Owned + Copy + Ordered>(
 
   permutation_distinct(entries, unordered, entry => entry.1)
   permutation_has_same_items(entries, unordered)
+  prove every groups: List<List<Item>> {
+    entries.sum(entry => disputes(entry.0, groups)) == total_disputes(sortings, groups)
+  } by {
+    permutation_sum(entries, unordered, entry => disputes(entry.0, groups))
+    prove every s in 0..sortings.size {
+      disputes(unordered[s].0, groups) == disputes(sortings[s].piles, groups)
+    } by {
+      same_disputes(unordered[s].0, sortings[s].piles, groups)
+    }
+  }
 }
 
 proof fn entry_is_alike<Item: Owned + Copy + Ordered>(sorting: Sorting<Item>) {
@@ -47,6 +61,26 @@ spec fn are_alike<Item: Owned>(a: [List<Item>], b: [List<Item>]) -> Bool {
   is_permutation(items_in(a), items_in(b)) and every x: Item {
     every y: Item { are_together(a, x, y) == are_together(b, x, y) }
   }
+}
+
+proof fn same_disputes<Item: Owned + Ordered>(
+  x: [List<Item>],
+  y: [List<Item>],
+  groups: [List<Item>],
+) {
+  require are_alike(x, y)
+  claim disputes(x, groups) == disputes(y, groups)
+
+  prove every a in items_in(x) {
+    items_in(x).count(b => b < a and are_together(x, a, b) != are_together(groups, a, b))
+      == items_in(y).count(b => b < a and are_together(y, a, b) != are_together(groups, a, b))
+  }
+
+  permutation_sum(
+    items_in(x),
+    items_in(y),
+    a => items_in(y).count(b => b < a and are_together(y, a, b) != are_together(groups, a, b)),
+  )
 }
 
 proof fn reordered_items<Item: Owned>(a: [List<Item>], b: [List<Item>]) {
