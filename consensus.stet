@@ -119,6 +119,9 @@ pub fn combine<Item: Owned + Copy + Ordered + Key + Shown>(
     }
   }
 
+  // If nobody disagrees with the groups, there are no camps.
+  claim if succeeds and result.disagreements == 0 { result.camps.is_empty() }
+
   evidence = study.of(sortings)
   proof study.complete_sortings_compete(sortings, evidence)
   report(evidence, options)
@@ -136,6 +139,7 @@ fn report<Item: Owned + Copy>(take evidence: Study<Item>, options: Options) -> C
   }
 
   claim every core in result.cores { is_at_home(core, result.groups) }
+  claim result.disagreements > 0 or result.camps.is_empty()
   claim identical(result.evidence, evidence)
   claim any places: Grouping {
     is_complete(places)

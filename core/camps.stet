@@ -4,15 +4,24 @@
 // sortings shorter to describe, where each is described by the items that it moves from a view.
 
 import ./blocs { Bloc }
-import ./grouping { Grouping, disagreements }
+import ./grouping { Grouping, disagreements, disputed_pairs, total_disputed }
 import ./moves
 import ./search
 
 // A camp's view is the consensus of its members, and omits what they all did.
 pub data Camp { members: List<Size>, view: Grouping }
 
+// Whether a camp has two or more members, who each dispute fewer pairs with its view than `other`.
+spec fn Camp.dissents(self, sortings: [Grouping], other: [Size?]) -> Bool {
+  @members.size >= 2 and every s in @members {
+    s < sortings.size and disputed_pairs(sortings[s], @view) < disputed_pairs(sortings[s], other)
+  }
+}
+
 // Returns the largest camps first. Nobody is in two.
 pub fn find(sortings: [Grouping], consensus: [Size?], min_percent: Int) -> List<Camp> {
+  claim result.is_empty() or total_disputed(sortings, consensus) > 0
+
   min_size = max(2, (sortings.size * min_percent).ceil_div(100))
   if 2 * min_size > sortings.size { return [] }
 
@@ -26,11 +35,15 @@ pub fn find(sortings: [Grouping], consensus: [Size?], min_percent: Int) -> List<
 
   var found = List<Camp>(), waiting: List<Size> = [tree.size - 1]
   while waiting.pop() is some(at) {
+    invariant every camp in found { camp.dissents(sortings, consensus) }
+
     match camp_in(tree[at], sortings, opposed, min_size) {
       some(camp) => found.push(camp)
       none => waiting.extend(tree[at].halves)
     }
   }
+
+  proof if found.size > 0 { dissent_is_dispute(sortings, consensus, found[0]) }
 
   // In an even split the consensus may fall to either side, which doesn't make it the mainstream.
   if found is [camp] and 2 * camp.members.size == sortings.size {
@@ -44,6 +57,11 @@ pub fn find(sortings: [Grouping], consensus: [Size?], min_percent: Int) -> List<
 }
 
 fn camp_in(bloc: Bloc, sortings: [Grouping], opposed: [Grouping], min_size: Int) -> Camp? {
+  proved require min_size >= 2
+  claim if result is some(camp) {
+    every other in opposed { camp.dissents(sortings, other) }
+  }
+
   if bloc.members.size < min_size or is_majority(bloc, sortings) { return none }
   if not stands_apart(bloc) { return none }
 
@@ -82,6 +100,11 @@ fn moves_saved(sorting: [Size?], view: [Size?], other: [Size?]) -> Int {
 // Drops the members who are no nearer to their own view than to an opposed one, such as those who
 // omitted every item that's in question.
 fn rally(sortings: [Grouping], candidates: [Size], opposed: [Grouping], min_size: Int) -> Camp? {
+  proved require min_size >= 2
+  claim if result is some(camp) {
+    every other in opposed { camp.dissents(sortings, other) }
+  }
+
   var members = copy candidates
   while members.size >= min_size {
     view = view_of(members.map(s => sortings[s]))
@@ -94,6 +117,12 @@ fn rally(sortings: [Grouping], candidates: [Size], opposed: [Grouping], min_size
 }
 
 fn prefers(sorting: [Size?], view: [Size?], opposed: [Grouping]) -> Bool {
+  claim if result {
+    every other in opposed {
+      disputed_pairs(sorting, view) < disputed_pairs(sorting, other)
+    }
+  }
+
   distance = disagreements(sorting, view)
   opposed.all(
     other => distance < disagreements(sorting, other) and moves_saved(sorting, view, other) > 0
@@ -113,4 +142,12 @@ fn seen_part(view: [Size?], theirs: [Grouping]) -> Grouping {
   Grouping.filled_by(view.size, item => {
     if theirs.all(sorting => sorting[item] is none) { none } else { view[item] }
   })
+}
+
+proof fn dissent_is_dispute(sortings: [Grouping], consensus: [Size?], camp: Camp) {
+  require camp.dissents(sortings, consensus)
+  claim total_disputed(sortings, consensus) > 0
+
+  prove disputed_pairs(sortings[camp.members[0]], camp.view) >= 0
+  prove every sorting in sortings { disputed_pairs(sorting, consensus) >= 0 }
 }
