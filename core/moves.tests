@@ -1,3 +1,5 @@
+import random
+
 test "moves are counted over the items that both groupings include" {
   expect between([0, 0, 1, 1], [5, 5, 2, 2]) == 0
   expect between([0, 0, 0, 1, 1], [0, 0, 1, 1, 1]) == 1
@@ -30,4 +32,14 @@ test "no way of matching the piles takes fewer moves" (places: [(Pile?, Pile?); 
   shared = places.count(place => place.0 is not none and place.1 is not none)
   expect between(places.map(place => place.0), places.map(place => place.1))
     == shared - most_staying(places, [])
+}
+
+// Nearly every overlap ties, which takes minutes if ties are searched in the wrong order.
+test "25,000 small piles are matched with unrelated ones" {
+  ordered = List<Size?>.filled_by(100_000, item => item / 4)
+  var shuffled = copy ordered, rng = random.new(1)
+  rng.shuffle(edit shuffled)
+
+  // Piles of one size can all be matched, and only a few of these share a second item.
+  expect 74_950 <= between(ordered, shuffled) <= 75_000
 }

@@ -35,6 +35,12 @@ test "a camp has to save more moves than its view costs" {
   expect combine(study(["adefg"].repeat(4) + ["ade|fg"].repeat(3))).camps.size == 1
 }
 
+test "a camp still has to pay for its view once its disloyal members have left" {
+  // Only the first two stay loyal. They save two moves, and their view costs two.
+  rows = ["abcef|d", "abcef|d", "abf|cde", "abf|cde", "abce|df", "ab|cdef", "ab|cdef"]
+  expect combine(study(rows)).camps.is_empty()
+}
+
 test "a camp can be too small" {
   sortings = study([usual].repeat(18) + [crosswise].repeat(2))
   expect combine(sortings).camps.size == 1
@@ -111,6 +117,12 @@ fn check_camps(given: [Sorting<Int>], percent: CampPercent) {
     expect theirs.map(sorting => sorting.sorter).sorted() == camp.sorters
     expect 2 <= theirs.size <= sortings.size / 2 and 100 * theirs.size >= percent * sortings.size
     expect camp.groups.flatten().sorted() == model.items_of(theirs)
+    for sorting in theirs {
+      if model.items_of([sorting]) == model.items_of(theirs) {
+        expect disagreements(theirs, camp.groups) <= disagreements(theirs, sorting.piles)
+      }
+    }
+
     if holds_view(theirs, camp.groups, found.groups) {
       dissenting += 1
     } else {

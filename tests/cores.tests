@@ -47,6 +47,21 @@ test "a pair that drifts together still wavers" {
   expect found.wavering.map(each => each.second_home?.group) == [1, 1]
 }
 
+test "a pair that's elsewhere for exactly the rest of the time doesn't drift" {
+  // Each half of the group was with e and f in 2 of its 8 pairs.
+  found = combine(study(["abcd|ef", "abe|cdf"]))
+  expect found.groups == piles("abcd|ef") and core_items(found) == piles("ab|cd")
+}
+
+test "a group is split in the middle, though no one item would leave it" {
+  expect core_items(combine(study(["abcd", "abcd", "ab|cd"]))) == piles("ab|cd")
+}
+
+test "a large core is found, though most of its pairs are only just firm" {
+  found = combine(study(["abde|cfg", "abefg|cd", "abefg|cd", "acdefg|b"]))
+  expect core_items(found) == piles("aefg|cd")
+}
+
 test "a lone visitor doesn't make a core waver" {
   found = combine(study(["abcde|x", "abcde|x", "abcde|x", "abc|dex", "abc|dex"]))
   expect core_items(found) == piles("abc|de")
