@@ -4,7 +4,7 @@
 // sortings shorter to describe, where each is described by the items that it moves from a view.
 
 import ./blocs { Bloc }
-import ./grouping { Grouping, disagreements, disputed_pairs, total_disputed }
+import ./grouping { Grouping, disagreements, disputed_pairs, is_complete, total_disputed }
 import ./moves
 import ./search
 
@@ -130,6 +130,12 @@ fn prefers(sorting: [Size?], view: [Size?], opposed: [Grouping]) -> Bool {
 }
 
 fn view_of(theirs: [Grouping]) -> Grouping {
+  claim every sorting in theirs {
+    if is_complete(sorting) {
+      total_disputed(theirs, result) <= total_disputed(theirs, sorting)
+    }
+  }
+
   seen_part(search.best_grouping(theirs, theirs[0].size).grouping, theirs)
 }
 
@@ -139,6 +145,8 @@ fn rough_view_of(theirs: [Grouping]) -> Grouping {
 
 // Omits the items that all of these sortings did.
 fn seen_part(view: [Size?], theirs: [Grouping]) -> Grouping {
+  claim if any sorting in theirs { is_complete(sorting) } { result == view }
+
   Grouping.filled_by(view.size, item => {
     if theirs.all(sorting => sorting[item] is none) { none } else { view[item] }
   })
