@@ -41,8 +41,6 @@ pub proof fn pile_order_is_ignored<Item: Owned + Copy + Ordered + Key + Shown>(
   prove every s in 0..a.size { identical(entry_of(a[s]), entry_of(b[s])) } by {
     same_entry(a[s], b[s])
   }
-
-  prove identical(in_order(a), in_order(b))
 }
 
 // Nor does the order of the items in a pile.
@@ -65,8 +63,6 @@ pub proof fn item_order_is_ignored<Item: Owned + Copy + Ordered + Key + Shown>(
   prove every s in 0..a.size { identical(entry_of(a[s]), entry_of(b[s])) } by {
     same_entry_by_items(a[s], b[s])
   }
-
-  prove identical(in_order(a), in_order(b))
 }
 
 spec fn has_same_piles<Item: Exact>(a: [List<Item>], b: [List<Item>]) -> Bool {
@@ -93,6 +89,8 @@ pub fn both_kinds_of_item(texts: [Sorting<Text>], numbers: [Sorting<Int>], optio
 
 pub fn both_kinds_of_label(named: [(Int, Text)], numbered: [(Int, Int)]) {
   _ = from_labels("", named)
+
+  // This has the law proved between labels that are Texts and labels that are Ints.
   proof if is_relabeling(named, numbered) { labels_are_ignored("", named, numbered) }
 }
 
@@ -101,6 +99,8 @@ fn all_laws<Item: Owned + Copy + Ordered + Key + Shown>(
   options: Options,
 ) {
   _ = combine(sortings, options)
+
+  // These look unneeded, but without them the laws are only proved for Ints.
   proof {
     order_is_ignored(sortings, sortings, options)
     pile_order_is_ignored(sortings, sortings, options)

@@ -35,8 +35,6 @@ pub fn find(sortings: [Grouping], consensus: [Size?], min_percent: Int) -> List<
 
   var found = List<Camp>(), waiting: List<Size> = [tree.size - 1]
   while waiting.pop() is some(at) {
-    invariant every camp in found { camp.dissents(sortings, consensus) }
-
     match camp_in(tree[at], sortings, opposed, min_size) {
       some(camp) => found.push(camp)
       none => waiting.extend(tree[at].halves)
@@ -157,5 +155,4 @@ proof fn dissent_is_dispute(sortings: [Grouping], consensus: [Size?], camp: Camp
   claim total_disputed(sortings, consensus) > 0
 
   prove disputed_pairs(sortings[camp.members[0]], camp.view) >= 0
-  prove every sorting in sortings { disputed_pairs(sorting, consensus) >= 0 }
 }

@@ -97,8 +97,6 @@ fn cores(sortings: [Grouping], consensus: [Size?], percent: Int) -> List<Core<Si
           <= times_listed(groups[..group], item) + times_listed(sets[..at], item)
       }
 
-      invariant every core in found { is_at_home(core, groups) }
-
       is_largest = sets.count(other => other.size >= items.size) == 1
       if is_largest or not drifts(edit board, items, percent) { found.push(Core { group, items }) }
     }

@@ -86,10 +86,6 @@ proof fn same_pairs<Name: Owned>(piles: [List<Name>], numbered: [List<Size>], na
       are_together(piles, names[a], names[b]) == are_together(numbered, Size(a), Size(b))
     }
   }
-
-  prove every p in 0..piles.size {
-    every number, name in names { piles[p].has(name) == numbered[p].has(Size(number)) }
-  }
 }
 
 pub proof fn same_counts<Name: Owned>(listed: [Name], numbers: [Size], names: [Name]) {

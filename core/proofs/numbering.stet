@@ -40,7 +40,6 @@ proof fn every_sorting_counts<Item: Owned + Copy + Ordered>(
   claim every sorting in sortings { study.includes(sorting.piles) }
 
   filter_is(entries.map(entry => entry.0), piles => items_in(piles).size >= 2)
-  prove every entry in entries { study.includes(entry.0) }
 }
 
 // A sorting that omits nothing is among the numbered ones, unless there's no pair to dispute.
@@ -67,12 +66,6 @@ pub proof fn complete_sortings_compete<Item: Owned + Copy + Ordered>(
   if study.items.size < 2 {
     prove every sorting in sortings { items_in(sorting.piles).size < 2 } by {
       pigeonhole(items_in(sorting.piles), item => item, study.items)
-    }
-
-    prove every groups: List<List<Item>> {
-      every sorting in sortings { disputes(sorting.piles, groups) == 0 }
-    } by {
-      needs_a_pair(sorting.piles, groups)
     }
   } else {
     prove every sorting in sortings {
@@ -103,9 +96,7 @@ proof fn same_total<Item: Owned + Ordered>(
   require is_complete(places), stands_for(places, groups, items)
   claim total_disputed(sortings, places) == entries.sum(entry => disputes(entry.0, groups))
 
-  given = entries.map(entry => entry.0)
   counted = with_pairs(entries)
-  filter_is(given, piles => items_in(piles).size >= 2)
   prove every s in 0..counted.size {
     disputed_pairs(sortings[s], places) == disputes(counted[s], groups)
   } by {
@@ -113,15 +104,6 @@ proof fn same_total<Item: Owned + Ordered>(
   }
 
   prove total_disputed(sortings, places) == counted.sum(piles => disputes(piles, groups))
-  prove every piles in given { items_in(piles).size >= 2 or disputes(piles, groups) == 0 } by {
-    needs_a_pair(piles, groups)
-  }
-
-  filter_sum(given, piles => items_in(piles).size >= 2, piles => disputes(piles, groups))
-}
-
-proof fn needs_a_pair<Item: Exact + Ordered>(piles: [List<Item>], groups: [List<Item>]) {
-  claim if items_in(piles).size < 2 { disputes(piles, groups) == 0 }
 }
 
 proof fn same_count<Item: Exact + Ordered>(

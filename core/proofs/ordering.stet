@@ -71,6 +71,7 @@ proof fn same_disputes<Item: Owned + Ordered>(
   require are_alike(x, y)
   claim disputes(x, groups) == disputes(y, groups)
 
+  // Each item has the same disputes in both, and the order of a sum doesn't matter.
   prove every a in items_in(x) {
     items_in(x).count(b => b < a and are_together(x, a, b) != are_together(groups, a, b))
       == items_in(y).count(b => b < a and are_together(y, a, b) != are_together(groups, a, b))
@@ -88,18 +89,13 @@ proof fn reordered_items<Item: Owned>(a: [List<Item>], b: [List<Item>]) {
   claim are_alike(a, b)
 
   permutation_flat_map(a, b, pile => pile)
-  prove every p in 0..a.size {
-    every x: Item { a[p].has(x) == b[p].has(x) }
-  } by {
-    permutation_has_same_items(a[p], b[p])
-  }
 }
 
 proof fn reordered_piles<Item: Owned>(a: [List<Item>], b: [List<Item>]) {
   require is_permutation(a, b)
   claim are_alike(a, b)
 
-  permutation_has_same_items(a, b)
+  // An item's count is a sum over the piles, whose order doesn't matter.
   prove every x in items_in(a) + items_in(b) {
     items_in(a).count_of(x) == items_in(b).count_of(x)
   } by {
@@ -116,6 +112,4 @@ proof fn counted_by_pile<Item: Exact>(piles: [List<Item>], item: Item) {
 proof fn alike_in_turn<Item: Owned>(a: [List<Item>], b: [List<Item>], c: [List<Item>]) {
   require are_alike(a, b), are_alike(b, c)
   claim are_alike(a, c)
-
-  permutation_transitive(items_in(a), items_in(b), items_in(c))
 }
