@@ -87,10 +87,20 @@ pub fn both_kinds_of_item(texts: [Sorting<Text>], numbers: [Sorting<Int>], optio
   all_laws(numbers, options)
 }
 
-pub fn both_kinds_of_label(named: [(Int, Text)], numbered: [(Int, Int)]) {
+pub fn both_kinds_of_labeled_item(
+  a: [(Text, Text)],
+  b: [(Text, Int)],
+  c: [(Int, Text)],
+  d: [(Int, Int)],
+) {
+  label_law(a, b)
+  label_law(c, d)
+}
+
+fn label_law<Item: Owned + Copy>(named: [(Item, Text)], numbered: [(Item, Int)]) {
   _ = from_labels("", named)
 
-  // This has the law proved between labels that are Texts and labels that are Ints.
+  // This has the law proved for renaming Texts as Ints, and so from either kind to itself.
   proof if is_relabeling(named, numbered) { labels_are_ignored("", named, numbered) }
 }
 

@@ -36,9 +36,12 @@ pub fn divide<Item: Owned + Copy>(
   names: [Item],
   percent: Int,
 ) -> (List<Core<Item>>, List<Wavering<Item>>) {
-  proved require consensus.size == names.size, names.all_distinct(name => name)
-  claim every item: Item {
-    times_firm(result.0, item) + times_wavering(result.1, item) == Int(names.has(item))
+  spec fits = consensus.size == names.size and names.all_distinct(name => name)
+
+  claim if fits {
+    every item: Item {
+      times_firm(result.0, item) + times_wavering(result.1, item) == Int(names.has(item))
+    }
   }
 
   claim if naming.piles(consensus, names) returns groups {
@@ -52,7 +55,7 @@ pub fn divide<Item: Owned + Copy>(
     Wavering { item: names[each.item], home: each.home, second_home: each.second_home }
   })
 
-  proof {
+  proof if fits {
     naming.same_times_listed(
       named_firm.map(core => core.items),
       firm.map(core => core.items),
