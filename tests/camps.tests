@@ -29,6 +29,13 @@ test "a sorter who's only one moved item nearer to a camp isn't in it" {
   expect found.camps == [Camp { sorters: ["G", "H", "I"], groups: piles("ade|bc") }]
 }
 
+test "making piles of the same size isn't sharing a view" {
+  // The last sorter put no two items together that the camp did.
+  pairs = "ag|bh|ci|dj|ek|fl"
+  found = combine(study(["abcdef|ghijkl"].repeat(5) + [pairs].repeat(3) + ["ah|bi|cj|dk|el|fg"]))
+  expect found.camps == [Camp { sorters: ["F", "G", "H"], groups: piles(pairs) }]
+}
+
 test "a camp has to save more moves than its view costs" {
   // These views are two moves apart, so each member saves one.
   expect combine(study(["adefg"].repeat(3) + ["ade|fg"].repeat(2))).camps.is_empty()
