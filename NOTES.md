@@ -22,6 +22,6 @@
 - A group's one largest firm set is a core. Any other is a core unless it drifts as a whole, by being with some other group of at least its size more than 100 − `firm_percent` percent of the time.
 - Of second homes with equal shares, the one with more comparisons wins, and then the earlier group.
 - Camps are sought by joining the most alike sorters first. The last two parts to be joined have to disagree with each other at most three quarters as often as with everyone else.
-- Each member of a camp disputes fewer pairs with its groups than with the consensus, and is at least two moved items nearer to them. Those savings, less one for each member, have to exceed the moves between the two groupings. Moves are the fewest items that have to change piles, of those that both include.
+- Each member of a camp disputes fewer pairs with its groups than with the consensus, and is at least two moved items nearer to them. That saving also has to be over half of the moves between the two groupings, on the member's own items. The members' savings, less one each, have to exceed all of the moves between the two. Moves are the fewest items that have to change piles, of those that both include.
 - If a majority stands apart too, a camp also has to differ from that majority's view in the same way.
 - If the only camp is exactly half of the sorters, the other half is held against it in place of the consensus, and may be a camp too.

@@ -122,10 +122,24 @@ fn prefers(sorting: [Size?], view: [Size?], opposed: [Grouping]) -> Bool {
   }
 
   distance = disagreements(sorting, view)
-  opposed.all(
-    other => distance < disagreements(sorting, other) and moves_saved(sorting, view, other) > 0
-  )
+  opposed.all(other => {
+    distance < disagreements(sorting, other) and Stance.of(sorting, view, other).holds_view()
+  })
 }
+
+// Where a sorting stands between a view and another grouping. On the items that it included, those
+// are `gap` moves apart, and it's `lead` moves nearer to the view.
+data Stance { gap: Int, lead: Int }
+
+fn Stance.of(sorting: [Size?], view: [Size?], other: [Size?]) -> Stance {
+  Stance {
+    gap: moves.between(seen_by(sorting, view), other),
+    lead: moves.between(sorting, other) - moves.between(sorting, view),
+  }
+}
+
+// Being nearer isn't enough, since unrelated sortings are near if their piles are of a like size.
+fn Stance.holds_view(self) -> Bool { @lead >= 2 and 2 * @lead > @gap }
 
 fn view_of(theirs: [Grouping]) -> Grouping {
   claim every sorting in theirs {
@@ -148,6 +162,11 @@ fn seen_part(view: [Size?], theirs: [Grouping]) -> Grouping {
   Grouping.filled_by(view.size, item => {
     if theirs.all(sorting => sorting[item] is none) { none } else { view[item] }
   })
+}
+
+// Omits the items that this sorting did.
+fn seen_by(sorting: [Size?], view: [Size?]) -> Grouping {
+  Grouping.filled_by(view.size, item => if sorting[item] is none { none } else { view[item] })
 }
 
 proof fn dissent_is_dispute(sortings: [Grouping], consensus: [Size?], camp: Camp) {

@@ -141,12 +141,20 @@ fn check_camps(given: [Sorting<Int>], percent: CampPercent) {
 }
 
 // Whether each sorting disputes fewer pairs with `view` than with `other` and is at least two moved
-// items nearer to it, and those savings, less one each, exceed the moves between the two.
+// items nearer to it, and by over half of the moves between the two on its own items. Those
+// savings, less one each, also have to exceed all of the moves between the two.
 fn holds_view(theirs: [Sorting<Int>], view: [List<Int>], other: [List<Int>]) -> Bool {
   savings = theirs.map(sorting => moves(sorting.piles, other) - moves(sorting.piles, view))
   theirs.all(sorting => disagreements([sorting], view) < disagreements([sorting], other))
     and savings.all(saved => saved >= 2)
+    and every at in 0..theirs.size { 2 * savings[at] > gap(theirs[at], view, other) }
     and savings.sum() - theirs.size > moves(view, other)
+}
+
+// The moves between two groupings, on just the items that a sorting included.
+fn gap(sorting: Sorting<Int>, a: [List<Int>], b: [List<Int>]) -> Int {
+  included = sorting.piles.flatten()
+  moves(a.map(group => group.filter(item => included.has(item))), b)
 }
 
 test "sorters' names decide nothing" (views: [(Row, Copies); 4]) {
