@@ -7,6 +7,11 @@ import ./varied { varied_study }
 const usual = "abc|def"
 const crosswise = "ad|be|cf"
 
+// No pair of items is together in more than one of these.
+const halves = "abcdef|ghijkl"
+const pairs = "ag|bh|ci|dj|ek|fl"
+const other_pairs = "ah|bi|cj|dk|el|fg"
+
 test "a minority with its own view is a camp" {
   found = combine(study([usual, crosswise, usual, crosswise, usual]))
   expect found.groups == piles(usual)
@@ -30,9 +35,7 @@ test "a sorter who's only one moved item nearer to a camp isn't in it" {
 }
 
 test "making piles of the same size isn't sharing a view" {
-  // The last sorter put no two items together that the camp did.
-  pairs = "ag|bh|ci|dj|ek|fl"
-  found = combine(study(["abcdef|ghijkl"].repeat(5) + [pairs].repeat(3) + ["ah|bi|cj|dk|el|fg"]))
+  found = combine(study([halves].repeat(5) + [pairs].repeat(3) + [other_pairs]))
   expect found.camps == [Camp { sorters: ["F", "G", "H"], groups: piles(pairs) }]
 }
 
@@ -66,6 +69,16 @@ test "sorters who were given different items aren't camps" {
 test "sorters who lump or split everything don't hide a camp" {
   found = combine(study([crosswise].repeat(3) + [usual].repeat(6) + ["abcdef", "a|b|c|d|e|f"]))
   expect found.camps.map(camp => camp.sorters) == [["A", "B", "C"]]
+}
+
+test "a camp doesn't hide a smaller one" {
+  found = combine(study([halves].repeat(8) + [pairs].repeat(4) + [other_pairs].repeat(3)))
+  expect found.camps.map(camp => camp.groups) == [piles(pairs), piles(other_pairs)]
+}
+
+test "two camps aren't a majority, though together they'd have one" {
+  found = combine(study([halves].repeat(5) + [pairs].repeat(4) + [other_pairs].repeat(3)))
+  expect found.camps.map(camp => camp.groups) == [piles(halves), piles(pairs), piles(other_pairs)]
 }
 
 fn card_sort(sides: [Size], seed: Int) -> Plan {
