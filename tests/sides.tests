@@ -3,6 +3,7 @@
 
 import consensus { Options, Sorting, combine }
 import random
+import ./model
 
 const item_count = 60
 
@@ -38,4 +39,20 @@ fn camps_of(sortings: [Sorting<Int>]) -> List<List<Text>> {
 test "a camp is one whole side, however many piles each side makes" (sides: [Side; 4], seed: Int) {
   everyone = List.filled_by(sides.size, at => sorters(at, sides[at].size))
   for camp in camps_of(study_of(sides, seed)) { expect everyone.has(camp) }
+}
+
+test "each side of two or more is a camp, unless the consensus follows it" (
+  sides: [Side; 4],
+  seed: Int,
+) {
+  sortings = study_of(sides, seed)
+  found = combine(sortings, Options { min_camp_percent: 0 })
+  for at, side in sides {
+    theirs = sortings.first_where(sorting => sorting.sorter == "{at}.0") else panic("no sorters")
+
+    // Three moved items can't dispute this many pairs, so the consensus is at least four away.
+    if side.size >= 2 and model.disagreements([theirs], found.groups) > 3 * item_count {
+      expect found.camps.any(camp => camp.sorters == sorters(at, side.size))
+    }
+  }
 }
