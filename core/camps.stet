@@ -29,15 +29,18 @@ pub fn find(sortings: [Grouping], consensus: [Size?], min_percent: Int) -> List<
   // majority's parts, so a camp has to differ from both.
   tree = blocs.tree(sortings)
   var opposed: List<Grouping> = [consensus]
-  if tree.first_where(bloc => is_majority(bloc, sortings) and stands_apart(bloc)) is some(united) {
-    opposed.push(rough_view_of(united.members.map(s => sortings[s])))
-  }
+  if majority_view(tree, sortings, consensus) is some(view) { opposed.push(view) }
 
-  var found = List<Camp>(), waiting: List<Size> = [tree.size - 1]
+  // Those who are left in a bloc once it has given up a camp may hold another.
+  var found = List<Camp>(), taken = Set<Size>(), waiting: List<Size> = [tree.size - 1]
   while waiting.pop() is some(at) {
-    match camp_in(tree[at], sortings, opposed, min_size) {
-      some(camp) => found.push(camp)
-      none => waiting.extend(tree[at].halves)
+    rest = tree[at].members.filter(s => not taken.has(s))
+    if stands_apart(tree[at]) and camp_among(rest, sortings, opposed, min_size) is some(camp) {
+      taken.extend(camp.members)
+      found.push(camp)
+      waiting.push(at)
+    } else {
+      waiting.extend(tree[at].halves)
     }
   }
 
@@ -46,33 +49,46 @@ pub fn find(sortings: [Grouping], consensus: [Size?], min_percent: Int) -> List<
   // In an even split the consensus may fall to either side, which doesn't make it the mainstream.
   if found is [camp] and 2 * camp.members.size == sortings.size {
     others = tree[tree.size - 1].members.filter(s => not camp.members.has(s))
-    if tree.first_where(bloc => bloc.members == others) is some(bloc) {
-      if camp_in(bloc, sortings, [camp.view], min_size) is some(rival) { found.push(rival) }
+    if tree.any(bloc => bloc.members == others and stands_apart(bloc)) {
+      if camp_among(others, sortings, [camp.view], min_size) is some(rival) { found.push(rival) }
     }
   }
 
   found.sorted_by(camp => (-camp.members.size, camp.members[0]))
 }
 
-fn camp_in(bloc: Bloc, sortings: [Grouping], opposed: [Grouping], min_size: Int) -> Camp? {
+// The view of the most alike majority, if most sorters side with it against the consensus. They
+// don't if it's only camps that look alike.
+fn majority_view(tree: [Bloc], sortings: [Grouping], consensus: [Size?]) -> Grouping? {
+  bloc = try tree.first_where(bloc => is_majority(bloc.members, sortings) and stands_apart(bloc))
+  view = rough_view_of(bloc.members.map(s => sortings[s]))
+  supporters = sortings.count(sorting => Stance.of(sorting, view, consensus).leans_to_view())
+  if 2 * supporters > sortings.size { view } else { none }
+}
+
+fn camp_among(
+  candidates: [Size],
+  sortings: [Grouping],
+  opposed: [Grouping],
+  min_size: Int,
+) -> Camp? {
   proved require min_size >= 2
   claim if result is some(camp) {
     every other in opposed { camp.dissents(sortings, other) }
   }
 
-  if bloc.members.size < min_size or is_majority(bloc, sortings) { return none }
-  if not stands_apart(bloc) { return none }
+  if candidates.size < min_size or is_majority(candidates, sortings) { return none }
 
   // Most blocs just share the consensus, and a rough view shows that at far less cost.
-  theirs = bloc.members.map(s => sortings[s])
+  theirs = candidates.map(s => sortings[s])
   if not is_worth_describing(rough_view_of(theirs), theirs, opposed) { return none }
 
-  camp = try rally(sortings, bloc.members, opposed, min_size)
+  camp = try rally(sortings, candidates, opposed, min_size)
   loyal = camp.members.map(s => sortings[s])
   if is_worth_describing(camp.view, loyal, opposed) { camp } else { none }
 }
 
-fn is_majority(bloc: Bloc, sortings: [Grouping]) -> Bool { 2 * bloc.members.size > sortings.size }
+fn is_majority(members: [Size], sortings: [Grouping]) -> Bool { 2 * members.size > sortings.size }
 
 // Whether its halves disagree with each other at most three quarters as often as with the rest.
 fn stands_apart(bloc: Bloc) -> Bool {
@@ -140,6 +156,9 @@ fn Stance.of(sorting: [Size?], view: [Size?], other: [Size?]) -> Stance {
 
 // Being nearer isn't enough, since unrelated sortings are near if their piles are of a like size.
 fn Stance.holds_view(self) -> Bool { @lead >= 2 and 2 * @lead > @gap }
+
+// This forgives one slip, which takes two moves off a lead and would decide a small gap.
+fn Stance.leans_to_view(self) -> Bool { 2 * (@lead + 2) > @gap }
 
 fn view_of(theirs: [Grouping]) -> Grouping {
   claim every sorting in theirs {
