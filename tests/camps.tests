@@ -81,6 +81,13 @@ test "two camps aren't a majority, though together they'd have one" {
   expect found.camps.map(camp => camp.groups) == [piles(halves), piles(pairs), piles(other_pairs)]
 }
 
+test "part of a careless majority isn't a camp" {
+  // Each of these is one moved item from "abc|def|gh".
+  majority = ["abc|de|fgh", "abc|df|egh", "abc|df|egh", "ab|cdef|gh"]
+  found = combine(study(majority + ["ae|bf|cg|dh"].repeat(3)))
+  expect found.camps.map(camp => camp.sorters) == [["E", "F", "G"]]
+}
+
 fn card_sort(sides: [Size], seed: Int) -> Plan {
   Plan { item_count: 40, pile_count: 5, sides, misplaced: 0.1, seed }
 }
