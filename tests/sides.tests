@@ -1,5 +1,5 @@
-// Studies whose camps are beyond doubt. The sorters on a side all sort in the same way, and the
-// sides' views are unrelated, so these tests need none of the rules for borderline camps.
+// Studies whose camps are beyond doubt. The sorters on a side share one view, and the sides' views
+// are unrelated, so these tests need none of the rules for borderline camps.
 
 import consensus { Options, Sorting, combine }
 import random
@@ -7,7 +7,7 @@ import ./model
 
 const item_count = 60
 
-type SideSize = Size where 1 <= it <= 6
+type SideSize = Size where 1 <= it <= 12
 type PileCount = Size where 2 <= it <= 10
 type Side { size: SideSize, pile_count: PileCount }
 
@@ -55,4 +55,35 @@ test "each side of two or more is a camp, unless the consensus follows it" (
       expect found.camps.any(camp => camp.sorters == sorters(at, side.size))
     }
   }
+}
+
+// Puts about a fifth of the items in a random pile.
+fn careless(sorting: Sorting<Int>, edit rng: random.Rng) -> Sorting<Int> {
+  var labeled = List<(Int, Int)>()
+  for number, pile in sorting.piles {
+    for item in pile {
+      labeled.push((item, if rng.chance(0.2) { rng.below(sorting.piles.size) } else { number }))
+    }
+  }
+
+  consensus.from_labels(sorting.sorter, labeled)
+}
+
+// A few careless sorters are sometimes alike by chance, so this asks for 19 studies in 20.
+test "a careless majority is rarely in a camp, however many piles the rest make" {
+  var studies = 0, misread = 0
+  for majority_piles in [3, 4, 6] {
+    for other_piles in [2, 4, 8, 10] {
+      for seed in 0..5 {
+        minority = Side { size: 4, pile_count: other_piles }
+        exact = study_of([Side { size: 12, pile_count: majority_piles }, minority, minority], seed)
+        var rng = random.new(seed)
+        camps = camps_of(exact.map(sorting => careless(sorting, edit rng)))
+        studies += 1
+        misread += Int(camps.flatten().any(sorter => sorters(0, 12).has(sorter)))
+      }
+    }
+  }
+
+  expect misread <= studies / 20
 }
