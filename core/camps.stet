@@ -60,7 +60,7 @@ pub fn find(sortings: [Grouping], consensus: [Size?], min_percent: Int) -> List<
 // The view of the most alike majority, if most sorters side with it against the consensus. They
 // don't if it's only camps that look alike.
 fn majority_view(tree: [Bloc], sortings: [Grouping], consensus: [Size?]) -> Grouping? {
-  bloc = try tree.first_where(bloc => is_majority(bloc.members, sortings) and stands_apart(bloc))
+  bloc = try tree.first_where(bloc => is_majority(bloc.members, sortings))
   view = rough_view_of(bloc.members.map(s => sortings[s]))
   supporters = sortings.count(sorting => Stance.of(sorting, view, consensus).leans_to_view())
   if 2 * supporters > sortings.size { view } else { none }
@@ -143,22 +143,30 @@ fn prefers(sorting: [Size?], view: [Size?], opposed: [Grouping]) -> Bool {
   })
 }
 
-// Where a sorting stands between a view and another grouping. On the items that it included, those
-// are `gap` moves apart, and it's `lead` moves nearer to the view.
-data Stance { gap: Int, lead: Int }
+// Where a sorting stands between a view and another grouping, on the items that it included.
+data Stance {
+  item_count: Int,
+  gap: Int,       // The moves between the two.
+  distance: Int,  // The moves between it and the view.
+  lead: Int,      // How many moves nearer it is to the view than to the other.
+}
 
 fn Stance.of(sorting: [Size?], view: [Size?], other: [Size?]) -> Stance {
+  distance = moves.between(sorting, view)
   Stance {
+    item_count: sorting.count(place => place is not none),
     gap: moves.between(seen_by(sorting, view), other),
-    lead: moves.between(sorting, other) - moves.between(sorting, view),
+    distance,
+    lead: moves.between(sorting, other) - distance,
   }
 }
 
 // Being nearer isn't enough, since unrelated sortings are near if their piles are of a like size.
 fn Stance.holds_view(self) -> Bool { @lead >= 2 and 2 * @lead > @gap }
 
-// This forgives one slip, which takes two moves off a lead and would decide a small gap.
-fn Stance.leans_to_view(self) -> Bool { 2 * (@lead + 2) > @gap }
+// This forgives one slip, which takes two moves off a lead and would decide a small gap. So it also
+// limits the distance, or an unrelated sorting could pass.
+fn Stance.leans_to_view(self) -> Bool { 2 * (@lead + 2) > @gap and 3 * @distance <= @item_count }
 
 fn view_of(theirs: [Grouping]) -> Grouping {
   claim every sorting in theirs {

@@ -41,7 +41,7 @@ test "a camp is one whole side, however many piles each side makes" (sides: [Sid
   for camp in camps_of(study_of(sides, seed)) { expect everyone.has(camp) }
 }
 
-test "each side of two or more is a camp, unless the consensus follows it" (
+test "each side of two or more is a camp, unless the consensus or a majority follows it" (
   sides: [Side; 4],
   seed: Int,
 ) {
@@ -49,11 +49,12 @@ test "each side of two or more is a camp, unless the consensus follows it" (
   found = combine(sortings, Options { min_camp_percent: 0 })
   for at, side in sides {
     theirs = sortings.first_where(sorting => sorting.sorter == "{at}.0") else panic("no sorters")
+    if side.size < 2 or found.camps.any(camp => camp.sorters == sorters(at, side.size)) { continue }
 
-    // Three moved items can't dispute this many pairs, so the consensus is at least four away.
-    if side.size >= 2 and model.disagreements([theirs], found.groups) > 3 * item_count {
-      expect found.camps.any(camp => camp.sorters == sorters(at, side.size))
-    }
+    // Three moved items can't dispute more pairs than this. Two views may also be near by chance.
+    expect model.disagreements([theirs], found.groups) <= 3 * item_count
+      or 2 * sortings.count(other => 3 * model.moves(other.piles, theirs.piles) <= item_count)
+        > sortings.size
   }
 }
 
