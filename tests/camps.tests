@@ -62,6 +62,24 @@ test "omitting the items in question joins no camp, and a camp's view omits what
   expect found.camps == [Camp { sorters: ["E", "F"], groups: piles("ad|be|cf|xy|z") }]
 }
 
+test "sorters who omitted the items in question don't hide a camp" {
+  found =
+    combine(study(["ad|be|cf|wx|yz"].repeat(5) + ["abc|def|wx|yz"].repeat(3) + ["wx|yz"].repeat(6)))
+  expect found.camps.map(camp => camp.sorters) == [["F", "G", "H"]]
+}
+
+test "a majority that omitted the items in question doesn't hide a camp" {
+  found = combine(
+    study(["abc|def|vyz|wx"].repeat(6) + ["ad|be|cf|vyz|wx"].repeat(3) + ["vwx|yz"].repeat(11))
+  )
+  expect found.camps.map(camp => camp.sorters) == [["G", "H", "I"]]
+}
+
+test "sorters who omitted the items in question don't settle an even split" {
+  found = combine(study(["abc|def|xy", "ad|be|cf|xy"].repeat(2) + ["xy"]))
+  expect found.camps.map(camp => camp.sorters) == [["A", "C"], ["B", "D"]]
+}
+
 test "sorters who were given different items aren't camps" {
   expect combine(study([usual].repeat(3) + ["uvw|xyz"].repeat(each(2, 3)))).camps.is_empty()
 }
