@@ -17,9 +17,9 @@ fn sorters(side: Int, size: Size) -> List<Text> {
 
 // Deals the items evenly into piles, and returns each item with its pile.
 fn dealt(items: [Int], pile_count: PileCount, edit rng: random.Rng) -> List<(Int, Int)> {
-  var deck = copy items
-  rng.shuffle(edit deck)
-  List.filled_by(deck.size, at => (deck[at], at % pile_count))
+  var shuffled = copy items
+  rng.shuffle(edit shuffled)
+  List.filled_by(shuffled.size, at => (shuffled[at], at % pile_count))
 }
 
 fn study_of(sides: [Side], seed: Int) -> List<Sorting<Int>> {
@@ -87,4 +87,38 @@ test "a careless majority is rarely in a camp, however many piles the rest make"
   }
 
   expect misread <= studies / 20
+}
+
+// Everyone sorts the common items, and in the same way.
+const common = List.filled_by(12, item => item)
+const deck = List.filled_by(48, item => 100 + item)
+
+// A side that has its own view of some items.
+fn side_with(side: Int, size: Size, items: [Int], edit rng: random.Rng) -> List<Sorting<Int>> {
+  view = common.map(item => (item, item % 4)) + dealt(items, 4, edit rng)
+  sorters(side, size).map(sorter => consensus.from_labels(sorter, view))
+}
+
+type Bystanders = Size where it <= 20
+
+test "sorters who omitted the items in question change no camp" (
+  sizes: [SideSize; 2],
+  bystanders: Bystanders,
+  seed: Int,
+) {
+  var rng = random.new(seed)
+  sortings = side_with(0, sizes[0], deck, edit rng) + side_with(1, sizes[1], deck, edit rng)
+  expect camps_of(sortings + side_with(2, bystanders, [], edit rng)) == camps_of(sortings)
+}
+
+test "such sorters hide no camp, though an item of theirs wavers" (
+  bystanders: Bystanders,
+  seed: Int,
+) {
+  var rng = random.new(seed)
+  var sortings = side_with(0, 7, deck, edit rng)
+    + side_with(1, 4, deck, edit rng)
+    + side_with(2, bystanders, [], edit rng)
+  for edit sorting in sortings { sorting.piles[rng.below(2)].push(-1) }
+  expect camps_of(sortings) == [sorters(1, 4)]
 }
