@@ -23,5 +23,6 @@
 - Of second homes with equal shares, the one with more comparisons wins, and then the earlier group.
 - Camps are sought by joining the most alike sorters first. The last two parts to be joined have to disagree with each other at most three quarters as often as with everyone else.
 - Each member of a camp disputes fewer pairs with its groups than with the consensus, and is at least two moved items nearer to them. That saving also has to be over half of the moves between the two groupings, on the member's own items. The members' savings, less one each, have to exceed all of the moves between the two. Moves are the fewest items that have to change piles, of those that both include.
-- A camp also has to differ in the same way from the view of the most alike majority, if most sorters side with that. To side with it is to go over halfway to it from the consensus, give or take one misplaced item, and to differ from it in at most a third of one's items.
-- If the only camp is exactly half of the sorters, the other half is held against it in place of the consensus, and may be a camp too.
+- A camp also has to differ in the same way from the view of the most alike majority, if most sorters side with that, apart from bystanders. Items that the majority omitted go where the rest put them. To side with it is to go over halfway to it from the consensus, give or take one misplaced item, and to differ from it in at most a third of one's items.
+- If the only camp is exactly half of the sorters, apart from bystanders, the other half is held against it in place of the consensus, and may be a camp too.
+- A bystander omitted the items on which a view differs from the consensus. On their items, the two are at most a tenth as many moves apart as on someone else's.

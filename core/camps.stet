@@ -47,9 +47,9 @@ pub fn find(sortings: [Grouping], consensus: [Size?], min_percent: Int) -> List<
   proof if found.size > 0 { dissent_is_dispute(sortings, consensus, found[0]) }
 
   // In an even split the consensus may fall to either side, which doesn't make it the mainstream.
-  if found is [camp] and 2 * camp.members.size == sortings.size {
-    others = tree[tree.size - 1].members.filter(s => not camp.members.has(s))
-    if tree.any(bloc => bloc.members == others and stands_apart(bloc)) {
+  if found is [camp] {
+    others = with_a_say(sortings, camp.view, consensus).filter(s => not camp.members.has(s))
+    if others.size == camp.members.size {
       if camp_among(others, sortings, [camp.view], min_size) is some(rival) { found.push(rival) }
     }
   }
@@ -57,13 +57,22 @@ pub fn find(sortings: [Grouping], consensus: [Size?], min_percent: Int) -> List<
   found.sorted_by(camp => (-camp.members.size, camp.members[0]))
 }
 
-// The view of the most alike majority, if most sorters side with it against the consensus. They
-// don't if it's only camps that look alike.
+// The view of the most alike majority, if most of those with a say side with it against the
+// consensus. They don't if it's only camps that look alike, or a camp and some bystanders.
 fn majority_view(tree: [Bloc], sortings: [Grouping], consensus: [Size?]) -> Grouping? {
   bloc = try tree.first_where(bloc => is_majority(bloc.members, sortings))
-  view = rough_view_of(bloc.members.map(s => sortings[s]))
-  supporters = sortings.count(sorting => Stance.of(sorting, view, consensus).leans_to_view())
-  if 2 * supporters > sortings.size { view } else { none }
+  view = search.filled_in(sortings, rough_view_of(bloc.members.map(s => sortings[s])))
+  voters = with_a_say(sortings, view, consensus)
+  supporters = voters.count(s => Stance.of(sortings[s], view, consensus).leans_to_view())
+  if 2 * supporters > voters.size { view } else { none }
+}
+
+// The sorters who saw enough of how two groupings differ to take a side. The rest are bystanders,
+// who omitted the items in question. A higher bar would catch those who just omit a lot at random.
+fn with_a_say(sortings: [Grouping], view: [Size?], other: [Size?]) -> List<Size> {
+  gaps = sortings.map(sorting => gap_for(sorting, view, other))
+  widest = gaps.max() else 0
+  List<Size>.filled_by(sortings.size, s => s).filter(s => 10 * gaps[s] > widest)
 }
 
 fn camp_among(
@@ -77,13 +86,18 @@ fn camp_among(
     every other in opposed { camp.dissents(sortings, other) }
   }
 
-  if candidates.size < min_size or is_majority(candidates, sortings) { return none }
+  if candidates.size < min_size { return none }
 
   // Most blocs just share the consensus, and a rough view shows that at far less cost.
   theirs = candidates.map(s => sortings[s])
-  if not is_worth_describing(rough_view_of(theirs), theirs, opposed) { return none }
+  rough = rough_view_of(theirs)
+  if not is_worth_describing(rough, theirs, opposed) { return none }
 
-  camp = try rally(sortings, candidates, opposed, min_size)
+  // Bystanders look like everyone, and mustn't make a camp pass for a majority.
+  voters = with_a_say(theirs, rough, opposed[0]).map(at => candidates[at])
+  if is_majority(voters, sortings) { return none }
+
+  camp = try rally(sortings, voters, opposed, min_size)
   loyal = camp.members.map(s => sortings[s])
   if is_worth_describing(camp.view, loyal, opposed) { camp } else { none }
 }
@@ -155,10 +169,14 @@ fn Stance.of(sorting: [Size?], view: [Size?], other: [Size?]) -> Stance {
   distance = moves.between(sorting, view)
   Stance {
     item_count: sorting.count(place => place is not none),
-    gap: moves.between(seen_by(sorting, view), other),
+    gap: gap_for(sorting, view, other),
     distance,
     lead: moves.between(sorting, other) - distance,
   }
+}
+
+fn gap_for(sorting: [Size?], view: [Size?], other: [Size?]) -> Int {
+  moves.between(seen_by(sorting, view), other)
 }
 
 // Being nearer isn't enough, since unrelated sortings are near if their piles are of a like size.

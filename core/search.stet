@@ -45,6 +45,14 @@ pub fn rough_grouping(sortings: [Grouping], item_count: Size) -> Grouping {
   board.group_of
 }
 
+// Adds the items that a view omits, each where all of the sortings say that it fits best.
+pub fn filled_in(sortings: [Grouping], view: [Size?]) -> Grouping {
+  var board = Board.arranged(sortings, view)
+  omitted = List<Size>.filled_by(view.size, item => item).filter(item => view[item] is none)
+  descent.settle_items(edit board, omitted, half)
+  board.group_of
+}
+
 fn scored(sortings: [Grouping], proposal: [Size?]) -> Candidate {
   claim result.is_scored(sortings)
   claim result.grouping.size == proposal.size

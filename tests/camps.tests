@@ -155,7 +155,6 @@ fn check_camps(given: [Sorting<Int>], percent: CampPercent) {
   expect Set.of(members).size == members.size
   expect found.camps.map(camp => -camp.sorters.size).is_sorted()
 
-  is_even_split = found.camps.size == 2 and 2 * found.camps[0].sorters.size == sortings.size
   var dissenting = 0
   for at, camp in found.camps {
     theirs = sortings.filter(sorting => camp.sorters.has(sorting.sorter))
@@ -171,7 +170,8 @@ fn check_camps(given: [Sorting<Int>], percent: CampPercent) {
     if holds_view(theirs, camp.groups, found.groups) {
       dissenting += 1
     } else {
-      expect is_even_split and holds_view(theirs, camp.groups, found.camps[1 - at].groups)
+      expect found.camps.size == 2 and is_half(found.camps[1 - at], sortings, found.groups)
+      expect holds_view(theirs, camp.groups, found.camps[1 - at].groups)
     }
   }
 
@@ -187,6 +187,14 @@ fn holds_view(theirs: [Sorting<Int>], view: [List<Int>], other: [List<Int>]) -> 
     and savings.all(saved => saved >= 2)
     and every at in 0..theirs.size { 2 * savings[at] > gap(theirs[at], view, other) }
     and savings.sum() - theirs.size > moves(view, other)
+}
+
+// Whether a camp has as many members as there are others who sorted the items in question.
+fn is_half(camp: Camp<Int>, sortings: [Sorting<Int>], groups: [List<Int>]) -> Bool {
+  widest = sortings.map(sorting => gap(sorting, camp.groups, groups)).max() else 0
+  camp.sorters.size == sortings.count(sorting => {
+    not camp.sorters.has(sorting.sorter) and 10 * gap(sorting, camp.groups, groups) > widest
+  })
 }
 
 // The moves between two groupings, on just the items that a sorting included.
