@@ -80,6 +80,16 @@ test "sorters who omitted the items in question don't settle an even split" {
   expect found.camps.map(camp => camp.sorters) == [["A", "C"], ["B", "D"]]
 }
 
+test "sorters who dissent about different items aren't in one camp" {
+  majority = ["abc|def|ghi|jkl|xy"].repeat(8)
+  first = ["ad|be|cf|xy"].repeat(3)
+  expect combine(study(majority + first + ["gj|hk|il|xy"])).camps
+    == [Camp { sorters: ["I", "J", "K"], groups: piles("ad|be|cf|xy") }]
+  expect combine(study(majority + first + ["gj|hk|il|xy"].repeat(2))).camps
+      .map(camp => camp.sorters)
+    == [["I", "J", "K"], ["L", "M"]]
+}
+
 test "sorters who were given different items aren't camps" {
   expect combine(study([usual].repeat(3) + ["uvw|xyz"].repeat(each(2, 3)))).camps.is_empty()
 }
