@@ -92,6 +92,7 @@ test "a careless majority is rarely in a camp, however many piles the rest make"
 // Everyone sorts the common items, and in the same way.
 const common = List.filled_by(12, item => item)
 const deck = List.filled_by(48, item => 100 + item)
+const other_deck = List.filled_by(48, item => 200 + item)
 
 // A side that has its own view of some items.
 fn side_with(side: Int, size: Size, items: [Int], edit rng: random.Rng) -> List<Sorting<Int>> {
@@ -121,4 +122,20 @@ test "such sorters hide no camp, though an item of theirs wavers" (
     + side_with(2, bystanders, [], edit rng)
   for edit sorting in sortings { sorting.piles[rng.below(2)].push(-1) }
   expect camps_of(sortings) == [sorters(1, 4)]
+}
+
+type Minority = Size where 1 <= it <= 4
+
+test "sides that were given different decks are never one camp" (
+  minorities: [(Minority, Bool); 3],
+  seed: Int,
+) {
+  var rng = random.new(seed), expected = List<List<Text>>()
+  var sortings = side_with(3, 13, deck + other_deck, edit rng)
+  for at, (size, has_first) in minorities {
+    sortings.extend(side_with(at, size, if has_first { deck } else { other_deck }, edit rng))
+    if size >= 2 { expected.push(sorters(at, size)) }
+  }
+
+  expect camps_of(sortings) == expected
 }
