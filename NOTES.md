@@ -26,3 +26,4 @@
 - A camp also has to differ in the same way from the view of the most alike majority, if most sorters side with that, apart from bystanders. Items that the majority omitted go where the rest put them. To side with it is to go over halfway to it from the consensus, give or take one misplaced item, and to differ from it in at most a third of one's items.
 - If the only camp is exactly half of the sorters, apart from bystanders, the other half is held against it in place of the consensus, and may be a camp too.
 - A bystander omitted the items on which a view differs from the consensus. On their items, the two are at most a tenth as many moves apart as on someone else's.
+- A camp's members are linked by allies. Two sorters are allies if, on the items that both sorted, each disputes fewer pairs with the camp's groups than with the consensus.

@@ -3,6 +3,7 @@
 // Among many careless sorters, a few always look alike by chance. So a camp has to make the
 // sortings shorter to describe, where each is described by the items that it moves from a view.
 
+import graph
 import ./blocs { Bloc }
 import ./grouping { Grouping, disagreements, disputed_pairs, is_complete, total_disputed }
 import ./moves
@@ -125,8 +126,8 @@ fn moves_saved(sorting: [Size?], view: [Size?], other: [Size?]) -> Int {
   max(moves.between(sorting, other) - moves.between(sorting, view) - 1, 0)
 }
 
-// Drops the members who are no nearer to their own view than to an opposed one, such as those who
-// omitted every item that's in question.
+// Drops the members who don't hold their view against each opposed one, or whose part of it is no
+// other member's.
 fn rally(sortings: [Grouping], candidates: [Size], opposed: [Grouping], min_size: Int) -> Camp? {
   proved require min_size >= 2
   claim if result is some(camp) {
@@ -137,11 +138,41 @@ fn rally(sortings: [Grouping], candidates: [Size], opposed: [Grouping], min_size
   while members.size >= min_size {
     view = view_of(members.map(s => sortings[s]))
     loyal = members.filter(s => prefers(sortings[s], view, opposed))
-    if loyal.size == members.size { return Camp { members, view } }
-    members = loyal
+    if loyal.size < members.size {
+      members = loyal
+      continue
+    }
+
+    allies = largest_alliance(sortings, members, view, opposed[0])
+    if allies.size == members.size { return Camp { members, view } }
+    members = allies
   }
 
   none
+}
+
+// A view takes in whatever only some members sorted, so each may hold it for a different reason.
+// Two are allies if both prefer it on the items that both sorted, and an alliance is a chain of
+// those.
+fn largest_alliance(
+  sortings: [Grouping],
+  members: [Size],
+  view: [Size?],
+  other: [Size?],
+) -> List<Size> {
+  var alliances = graph.UnionFind()
+  for at, a in members {
+    for b in members[..at] {
+      if alliances.find(a) == alliances.find(b) { continue }
+      overlaps = [seen_by(sortings[a], sortings[b]), seen_by(sortings[b], sortings[a])]
+      if overlaps.all(part => disagreements(part, view) < disagreements(part, other)) {
+        _ = alliances.union(a, b)
+      }
+    }
+  }
+
+  labels = alliances.labels(sortings.size)
+  members.group_by(s => labels[s]).values().max_by(allies => allies.size) else []
 }
 
 fn prefers(sorting: [Size?], view: [Size?], opposed: [Grouping]) -> Bool {
