@@ -31,6 +31,11 @@ test "an item that's set apart is firm, and one that's scattered isn't" {
   expect found.wavering == [Wavering { item: "x", home: link(3, 0, 0), second_home: link(0, 2, 6) }]
 }
 
+test "omitting the items that one drifts to doesn't make it firm" {
+  found = combine(study(["abx|cd|z", "ab|cdx|z"].repeat(2) + ["ab|cd|x|z"] + ["x|z"].repeat(11)))
+  expect found.groups == piles("ab|cd|x|z") and core_items(found) == piles("ab|cd|z")
+}
+
 test "an item that was never compared isn't firm" {
   expect combine(study(["ab", "x"])).wavering
     == [Wavering { item: "x", home: link(1, 0, 0), second_home: none }]
