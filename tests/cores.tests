@@ -104,14 +104,10 @@ fn check_cores(sortings: [Sorting<Int>], percent: FirmPercent) {
       expect kept.together > 0 or core.items.size == 1
     }
 
-    // Only a group's one largest core may drift as a whole.
+    // Only a group's one largest core may drift as a whole, and a lone item never may.
     peers = found.cores.filter(other => other.group == core.group and other != core)
-    if peers.all(other => other.items.size < core.items.size) { continue }
-    for group, members in found.groups {
-      away = model.tally(sortings, core.items, members)
-      if group != core.group and members.size >= core.items.size {
-        expect 100 * away.together <= (100 - percent) * away.compared
-      }
+    if core.items.size == 1 or peers.any(other => other.items.size >= core.items.size) {
+      expect not drifts(sortings, core.items, found.groups, percent)
     }
   }
 
@@ -123,6 +119,16 @@ fn check_cores(sortings: [Sorting<Int>], percent: FirmPercent) {
       expect found.cores.any(core => core.items == members)
     }
   }
+}
+
+// Whether some items were too often with another group of at least their size.
+fn drifts(sortings: [Sorting<Int>], items: [Int], groups: [List<Int>], percent: Int) -> Bool {
+  groups.any(members => {
+    away = model.tally(sortings, items, members)
+    not members.has(items[0])
+      and members.size >= items.size
+      and 100 * away.together > (100 - percent) * away.compared
+  })
 }
 
 fn reaches(tally: Tally, percent: Int) -> Bool {
