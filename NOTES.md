@@ -18,7 +18,7 @@
 - Empty piles are ignored. A sorting of fewer than two items adds its item, but isn't counted as a sorter.
 - Of two groupings that are equally good, the search prefers the one that joins more. Other ties depend on the items' order, so renaming an item can change them. Sorters' names decide nothing.
 - Parts of a group that no sorter ever mixed are returned as separate groups.
-- An item that's a group by itself is firm if it had a pile to itself `firm_percent` of the time. One that was never compared wavers, and has no second home.
+- An item that's a group by itself is firm if it had a pile to itself `firm_percent` of the time, and doesn't drift, as the next rule defines that. One that was never compared wavers, and has no second home.
 - A group's one largest firm set is a core. Any other is a core unless it drifts as a whole, by being with some other group of at least its size more than 100 − `firm_percent` percent of the time.
 - Of second homes with equal shares, the one with more comparisons wins, and then the earlier group.
 - Camps are sought by joining the most alike sorters first. The last two parts to be joined have to disagree with each other at most three quarters as often as with everyone else.

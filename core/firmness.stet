@@ -87,8 +87,12 @@ fn cores(sortings: [Grouping], consensus: [Size?], percent: Int) -> List<Core<Si
     invariant every core in found { is_at_home(core, groups) }
 
     // An item may be alone because sorters set it apart, or because each put it somewhere else.
+    // Those who omitted the items that it drifts to had to leave it alone, so that's checked too.
     if members is [item] {
-      if solitude[item].reaches(percent) { found.push(Core { group, items: members }) }
+      if solitude[item].reaches(percent) and not drifts(edit board, members, percent) {
+        found.push(Core { group, items: members })
+      }
+
       continue
     }
 

@@ -114,7 +114,9 @@ fn check_cores(sortings: [Sorting<Int>], percent: FirmPercent) {
   // These say what has to be firm, or else calling every item wavering would pass.
   for members in found.groups {
     if members is [item] {
-      expect drifters.has(item) != reaches(model.solitude(sortings, item), percent)
+      is_apart = reaches(model.solitude(sortings, item), percent)
+      expect drifters.has(item)
+        == (not is_apart or drifts(sortings, members, found.groups, percent))
     } else if members.all(item => reaches(model.tally(sortings, [item], members), 100)) {
       expect found.cores.any(core => core.items == members)
     }
