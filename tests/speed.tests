@@ -2,6 +2,7 @@
 // times the groups.
 
 import consensus { Sorting, combine }
+import random
 
 const item_count = 40_000
 
@@ -11,5 +12,20 @@ fn run(name: Int, label_of: fn(Int) -> Int) -> Sorting<Int> {
 
 test "one run that lumps everything doesn't slow down the rest" {
   runs = List.filled_by(5, name => run(name, item => if name == 0 { 0 } else { item / 2 }))
+  expect combine(runs).groups.size == item_count / 2
+}
+
+test "nor do a few large piles, whichever runs and items they have" {
+  large_piles = each(1, 3)
+  is_scattered = each(false, true)
+  var rng = random.new(1)
+
+  // Each pair is swept into a large pile in two of the seven runs.
+  first_runs = List.filled_by(item_count / 2, _ => if is_scattered { rng.below(7) } else { 0 })
+  runs = List.filled_by(7, name => run(name, item => {
+    is_swept = (name - first_runs[item / 2]).floor_mod(7) < 2
+    if is_swept { -1 - item / 2 % large_piles } else { item / 2 }
+  }))
+
   expect combine(runs).groups.size == item_count / 2
 }
