@@ -17,6 +17,7 @@ pub type Board {
   pub readonly sizes: List<Int>,
   overlaps: List<List<Map<Size, Int>>>,  // By sorting, pile and group, with no zeros.
   included: List<Int>,  // By group and then sorting, the members that the sorting included.
+  most_omitted: Int,  // The most sortings that omit one item, of the items that any includes.
   vacancy: Size,  // Where the last empty group was found.
   scratch: List<Int>,  // By group, and all zeros between calls.
 }
@@ -30,9 +31,15 @@ pub fn Board.new(sortings: [Grouping], item_count: Size) -> Board {
     sizes: List.filled(item_count, 0),
     overlaps: sortings.map(sorting => List.filled(grouping.pile_count(sorting), Map<Size, Int>())),
     included: List.filled(item_count * sortings.size, 0),
+    most_omitted: most_omitted(sortings, item_count),
     vacancy: 0,
     scratch: List.filled(item_count, 0),
   }
+}
+
+fn most_omitted(sortings: [Grouping], item_count: Size) -> Int {
+  omissions = List.filled_by(item_count, item => sortings.count(sorting => sorting[item] is none))
+  omissions.filter(count => count < sortings.size).max() else 0
 }
 
 // Makes a board whose groups are the piles of `start`, renumbered. What that omits stays off it.
@@ -95,12 +102,23 @@ pub fn Board.vacant_group(edit self) -> Size {
 
 // Links a block of items to each group that any of them ever shared a pile with. The link to a
 // group that holds some of the block would pair those with themselves, so lift them or ignore it.
-pub fn Board.links(edit self, block: [Size]) -> List<Link> {
+//
+// It may leave out a link that doesn't reach `percent`. That spares it from visiting every group in
+// the odd pile that spans more than `wide` of them, such as one that has everything.
+pub fn Board.links(edit self, block: [Size], percent: Int = 0, wide: Size = 64) -> List<Link> {
   var links = List<Link>(), block_included = List.filled(@sortings.size, 0)
-  for s, sorting in @sortings {
-    for item in block {
+  var skipped = List<(Size, Size)>()
+  for item in block {
+    var skips = 0
+    for s, sorting in @sortings {
       pile = sorting[item] else continue
       block_included[s] += 1
+      if @overlaps[s][pile].size > wide and @can_skip(item, skips + 1, percent) {
+        skipped.push((s, pile))
+        skips += 1
+        continue
+      }
+
       for group, overlap in @overlaps[s][pile] {
         if @scratch[group] == 0 { links.push(Link { group, tally: Tally {} }) }
         @scratch[group] += overlap
@@ -108,6 +126,7 @@ pub fn Board.links(edit self, block: [Size]) -> List<Link> {
     }
   }
 
+  for (s, pile) in skipped { @add_overlaps(s, pile, links) }
   for edit link in links {
     included = @included[link.group * @sortings.size..]
     var compared = 0
@@ -116,4 +135,24 @@ pub fn Board.links(edit self, block: [Size]) -> List<Link> {
   }
 
   links
+}
+
+// Whether a pair with this item falls short of `percent`, if it only shared so many piles. A group
+// can't reach the percentage unless one of its pairs does, so one of the other piles will find it.
+fn Board.can_skip(self, item: Size, pile_count: Int, percent: Int) -> Bool {
+  fewest_compared = @sortings.count(sorting => sorting[item] is not none) - @most_omitted
+  100 * pile_count < percent * fewest_compared
+}
+
+// Adds a pile's overlaps to the scratch counts of these links, going through whichever are fewer.
+fn Board.add_overlaps(edit self, s: Size, pile: Size, links: [Link]) {
+  if links.size < @overlaps[s][pile].size {
+    for link in links {
+      @scratch[link.group] += @overlaps[s][pile].get(link.group) else 0
+    }
+  } else {
+    for group, overlap in @overlaps[s][pile] {
+      if @scratch[group] > 0 { @scratch[group] += overlap }
+    }
+  }
 }

@@ -43,3 +43,19 @@ test "the board's tallies match a count of every pair" (
     if not lifted.is_empty() { expect not model.has(board.vacant_group()) }
   }
 }
+
+type Percent = Int where 50 <= it <= 100
+
+test "skipping wide piles loses no link that reaches the percentage, and changes no tally" (
+  rows: List<[Pile?; item_count]>,
+  groups: [Number?; item_count],
+  percent: Percent,
+) {
+  sortings = rows.map(row => Grouping.filled_by(item_count, item => row[item]))
+  var board = Board.arranged(sortings, Grouping.filled_by(item_count, item => groups[item]))
+  lifted = List<Size>.filled_by(item_count, item => item).filter(item => groups[item] is none)
+  all = board.links(lifted)
+  kept = board.links(lifted, percent, wide: each(0, 1))
+  expect kept.all(link => all.has(link))
+  expect all.all(link => kept.has(link) or not link.tally.reaches(percent))
+}

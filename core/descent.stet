@@ -46,7 +46,7 @@ fn rehome(edit board: Board, block: [Size], percent: Int) -> Bool {
   home = board.group_of[block[0]]
   for item in block { board.lift(item) }
 
-  links = board.links(block)
+  links = board.links(block, percent)
   best = links.max_by(link => (link.tally.merit(percent), link.group == home))
   target = if best is some(link) and link.tally.reaches(percent) {
     link.group
