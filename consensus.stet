@@ -71,6 +71,8 @@ pub fn from_labels<Item: Owned + Copy, Label: Key + Copy>(
   sorter: Str,
   labeled: [(Item, Label)],
 ) -> Sorting<Item> {
+  claim result.sorter == sorter and identical(result.piles, labels.piles_by_label(labeled))
+
   Sorting { sorter, piles: labels.piles(labeled) }
 }
 
