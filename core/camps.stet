@@ -8,6 +8,7 @@ import ./blocs { Bloc }
 import ./grouping { Grouping, disagreements, disputed_pairs, is_complete, total_disputed }
 import ./moves
 import ./search
+import ./stance { Stance, seen_by, with_a_say }
 
 // A camp's view is the consensus of its members, and omits what they all did.
 pub data Camp { members: List<Size>, view: Grouping }
@@ -68,14 +69,7 @@ fn majority_view(tree: [Bloc], sortings: [Grouping], consensus: [Size?]) -> Grou
   if 2 * supporters > voters.size { view } else { none }
 }
 
-// The sorters who saw enough of how two groupings differ to take a side. The rest are bystanders,
-// who omitted the items in question. A higher bar would catch those who just omit a lot at random.
-fn with_a_say(sortings: [Grouping], view: [Size?], other: [Size?]) -> List<Size> {
-  gaps = sortings.map(sorting => gap_for(sorting, view, other))
-  widest = gaps.max() else 0
-  List<Size>.filled_by(sortings.size, s => s).filter(s => 10 * gaps[s] > widest)
-}
-
+// The first of `opposed` is the mainstream view, which is usually the consensus.
 fn camp_among(
   candidates: [Size],
   sortings: [Grouping],
@@ -188,35 +182,6 @@ fn prefers(sorting: [Size?], view: [Size?], opposed: [Grouping]) -> Bool {
   })
 }
 
-// Where a sorting stands between a view and another grouping, on the items that it included.
-data Stance {
-  item_count: Int,
-  gap: Int,       // The moves between the two.
-  distance: Int,  // The moves between it and the view.
-  lead: Int,      // How many moves nearer it is to the view than to the other.
-}
-
-fn Stance.of(sorting: [Size?], view: [Size?], other: [Size?]) -> Stance {
-  distance = moves.between(sorting, view)
-  Stance {
-    item_count: sorting.count(place => place is not none),
-    gap: gap_for(sorting, view, other),
-    distance,
-    lead: moves.between(sorting, other) - distance,
-  }
-}
-
-fn gap_for(sorting: [Size?], view: [Size?], other: [Size?]) -> Int {
-  moves.between(seen_by(sorting, view), other)
-}
-
-// Being nearer isn't enough, since unrelated sortings are near if their piles are of a like size.
-fn Stance.holds_view(self) -> Bool { @lead >= 2 and 2 * @lead > @gap }
-
-// This forgives one slip, which takes two moves off a lead and would decide a small gap. So it also
-// limits the distance, or an unrelated sorting could pass.
-fn Stance.leans_to_view(self) -> Bool { 2 * (@lead + 2) > @gap and 3 * @distance <= @item_count }
-
 fn view_of(theirs: [Grouping]) -> Grouping {
   claim every sorting in theirs {
     if is_complete(sorting) {
@@ -238,11 +203,6 @@ fn seen_part(view: [Size?], theirs: [Grouping]) -> Grouping {
   Grouping.filled_by(view.size, item => {
     if theirs.all(sorting => sorting[item] is none) { none } else { view[item] }
   })
-}
-
-// Omits the items that this sorting did.
-fn seen_by(sorting: [Size?], view: [Size?]) -> Grouping {
-  Grouping.filled_by(view.size, item => if sorting[item] is none { none } else { view[item] })
 }
 
 proof fn dissent_is_dispute(sortings: [Grouping], consensus: [Size?], camp: Camp) {
