@@ -75,6 +75,12 @@ test "a majority that omitted the items in question doesn't hide a camp" {
   expect found.camps.map(camp => camp.sorters) == [["G", "H", "I"]]
 }
 
+test "nor does one that omitted them, and has its own view of another item" {
+  majority = ["vwx|yz", "vw|x|yz"].repeat(4)
+  found = combine(study(["abc|def|vyz|wx"].repeat(4) + ["ad|be|cf|vyz|wx"].repeat(3) + majority))
+  expect found.camps.map(camp => camp.sorters) == [["E", "F", "G"]]
+}
+
 test "sorters who omitted the items in question don't settle an even split" {
   found = combine(study(["abc|def|xy", "ad|be|cf|xy"].repeat(2) + ["xy"]))
   expect found.camps.map(camp => camp.sorters) == [["A", "C"], ["B", "D"]]
@@ -112,7 +118,8 @@ test "two camps aren't a majority, though together they'd have one" {
 test "part of a careless majority isn't a camp" {
   // Each of these is one moved item from "abc|def|gh".
   majority = ["abc|de|fgh", "abc|df|egh", "abc|df|egh", "ab|cdef|gh"]
-  found = combine(study(majority + ["ae|bf|cg|dh"].repeat(3)))
+  bystanders = ["ab"].repeat(each(0, 2))
+  found = combine(study(majority + ["ae|bf|cg|dh"].repeat(3) + bystanders))
   expect found.camps.map(camp => camp.sorters) == [["E", "F", "G"]]
 }
 
