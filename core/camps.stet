@@ -23,6 +23,7 @@ spec fn Camp.dissents(self, sortings: [Grouping], other: [Size?]) -> Bool {
 // Returns the largest camps first. Nobody is in two.
 pub fn find(sortings: [Grouping], consensus: [Size?], min_percent: Int) -> List<Camp> {
   claim result.is_empty() or total_disputed(sortings, consensus) > 0
+  claim every camp in result { 2 * camp.members.size <= sortings.size }
 
   min_size = max(2, (sortings.size * min_percent).ceil_div(100))
   if 2 * min_size > sortings.size { return [] }
@@ -81,6 +82,8 @@ fn camp_among(
     every other in opposed { camp.dissents(sortings, other) }
   }
 
+  claim if result is some(camp) { 2 * camp.members.size <= sortings.size }
+
   if candidates.size < min_size { return none }
 
   // Most blocs just share the consensus, and a rough view shows that at far less cost.
@@ -128,6 +131,8 @@ fn rally(sortings: [Grouping], candidates: [Size], opposed: [Grouping], min_size
     every other in opposed { camp.dissents(sortings, other) }
   }
 
+  claim if result is some(camp) { camp.members.size <= candidates.size }
+
   var members = copy candidates
   while members.size >= min_size {
     view = view_of(members.map(s => sortings[s]))
@@ -138,7 +143,7 @@ fn rally(sortings: [Grouping], candidates: [Size], opposed: [Grouping], min_size
     }
 
     allies = largest_alliance(sortings, members, view, opposed[0])
-    if allies.size == members.size { return Camp { members, view } }
+    if allies.size >= members.size { return Camp { members, view } }
     members = allies
   }
 
