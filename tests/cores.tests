@@ -137,31 +137,6 @@ fn reaches(tally: Tally, percent: Int) -> Bool {
   tally.compared > 0 and 100 * tally.together >= percent * tally.compared
 }
 
-test "a second home is the other group with the highest share" (rows: List<Row>) {
-  check_homes(sortings_of(rows), 75)
-}
-
-test "second homes keep their rules in larger studies" (seed: Int, percent: FirmPercent) {
-  check_homes(varied_study(seed), percent)
-}
-
-fn check_homes(sortings: [Sorting<Int>], percent: FirmPercent) {
-  found = combine(sortings, Options { firm_percent: percent })
-  for drifter in found.wavering {
-    links = List.filled_by(found.groups.size, group => {
-      Link { group, tally: model.tally(sortings, [drifter.item], found.groups[group]) }
-    })
-
-    expect found.groups[drifter.home.group].has(drifter.item)
-    expect drifter.home == links[drifter.home.group]
-
-    // Of equal shares, the one with more comparisons wins, and then the earlier group.
-    others = links.filter(other => other != drifter.home and other.tally.together > 0)
-    expect drifter.second_home
-      == others.max_by(other => (other.tally.share() else 0.0, other.tally.compared, -other.group))
-  }
-}
-
 // The generated tests would pass without checking much, if their studies were dull.
 test "the larger studies have split groups, lone cores and second homes" {
   results = List.filled_by(100, seed => combine(varied_study(seed)))

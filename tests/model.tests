@@ -62,6 +62,14 @@ pub fn tally(sortings: [Sorting<Int>], these: [Int], those: [Int]) -> Tally {
   total
 }
 
+// How many sortings included both an item and at least one member of a group.
+pub fn witnesses(sortings: [Sorting<Int>], item: Int, group: [Int]) -> Int {
+  sortings.count(sorting => {
+    included = sorting.piles.flatten()
+    included.has(item) and group.any(member => included.has(member))
+  })
+}
+
 // How often an item had a pile to itself, among the sortings that had it and any other.
 pub fn solitude(sortings: [Sorting<Int>], item: Int) -> Tally {
   counted = sortings.filter(sorting => items_of([sorting]).size >= 2)

@@ -42,3 +42,26 @@ pub fn Plan.sortings(self) -> List<Sorting<Int>> {
 
   sortings
 }
+
+// A deck that's shared out, so that each sorter gets a few of its items at random. An item belongs
+// in the pile `item % pile_count`.
+pub data Crowd {
+  item_count: Size,
+  sorter_count: Size,
+  hand_size: Size = 20,
+  pile_count: Size = 20,
+  misplaced: F64 = 0.1,
+  seed: Int = 0,
+}
+
+pub fn Crowd.sortings(self) -> List<Sorting<Int>> {
+  var rng = random.new(@seed)
+  deck = List.filled_by(@item_count, item => item)
+  List.filled_by(@sorter_count, number => {
+    labeled = rng.sample(deck, @hand_size).map(item => {
+      (item, if rng.chance(@misplaced) { rng.below(@pile_count) } else { item % @pile_count })
+    })
+
+    consensus.from_labels("sorter {number}", labeled)
+  })
+}
