@@ -4,7 +4,6 @@
 - How firm is a core? SPEC.md doesn't say. It's 75% for now, and callers can change it.
 - How different is a camp? SPEC.md doesn't say. The rules below were chosen on made-up studies, and haven't been tried on a real one.
 - Should a pair that few sorters saw weigh as much as one that they all saw? For now it weighs less, since each sorting has one vote on each pair that it included.
-- Should a second home need some least amount of evidence? For now the highest share wins, so a group that an item was with 1 time in 2 beats one that it was with 9 times in 20.
 - May a core hold two items that were never together? For now it may, since an item's pairs are pooled. Three sortings of "ab", three of "bc" and one of "a|c" give the core "abc".
 - Should a split be reported when the consensus falls to a minority, as it can if the majority is careless? For now there may be no camp at all, since the minority doesn't dissent and a majority is never a camp.
 - In an even split, should a side whose view is the consensus be called a camp? For now both sides are.
@@ -17,6 +16,8 @@
 4. Every item that anyone sorted is in exactly one group, and is either in one core or wavering.
 5. An item is only called firm if the sorters really kept it with its core.
 6. Nobody is put in a camp whose view they don't share, and sorters who all agree have no camps.
+7. When everyone sorted every item, a second home is the other group with the highest share.
+8. A sorting that omitted an item, or all of a group, neither raises nor lowers that group's weight for the item.
 
 ## Other rules
 - Items are compared exactly, so "Fig" and "fig" are two items.
@@ -25,7 +26,6 @@
 - Parts of a group that no sorter ever mixed are returned as separate groups.
 - An item that's a group by itself is firm if it had a pile to itself `firm_percent` of the time, and doesn't drift, as the next rule defines that. One that was never compared wavers, and has no second home.
 - A group's one largest firm set is a core. Any other is a core unless it drifts as a whole, by being with some other group of at least its size more than 100 − `firm_percent` percent of the time.
-- Of second homes with equal shares, the one with more comparisons wins, and then the earlier group.
 - Camps are sought by joining the most alike sorters first. The last two parts to be joined have to disagree with each other at most three quarters as often as with everyone else. Those that a camp leaves behind are tried again without it.
 - Each member of a camp disputes fewer pairs with its groups than with the consensus, and is at least two moved items nearer to them. That saving also has to be over half of the moves between the two groupings, on the member's own items. The members' savings, less one each, have to exceed all of the moves between the two. Moves are the fewest items that have to change piles, of those that both include.
 - A camp also has to differ in the same way from the view of the most alike majority, if most sorters side with that, apart from bystanders. To side with it is to go over halfway to it from the consensus, give or take one misplaced item, and to differ from it in at most a third of one's items. In that view, items that the majority omitted go where the rest put them.

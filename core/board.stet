@@ -137,6 +137,14 @@ pub fn Board.links(edit self, block: [Size], percent: Int = 0, wide: Size = 64) 
   links
 }
 
+// How many sortings included both an item and some member of a group that it isn't in.
+pub fn Board.witnesses(self, item: Size, group: Size) -> Int {
+  included = @included[group * @sortings.size..]
+  var count = 0
+  for s, sorting in @sortings { count += Int(sorting[item] is not none and included[s] > 0) }
+  count
+}
+
 // Whether a pair with this item falls short of `percent`, if it only shared so many piles. A group
 // can't reach the percentage unless one of its pairs does, so one of the other piles will find it.
 fn Board.can_skip(self, item: Size, pile_count: Int, percent: Int) -> Bool {

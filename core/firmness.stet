@@ -11,7 +11,8 @@ import ./terms { times_listed }
 pub data Core<Item: Owned> { group: Size, items: List<Item> }
 
 // An item that's in no core. Its second home is the other group that it was with for the highest
-// share of the time, or none if nobody put it with any item outside its own group.
+// share of the time, where a share counts for less if few sorters saw it. It's none if nobody put
+// the item with any other outside its own group.
 pub data Wavering<Item: Owned> { item: Item, home: Link, second_home: Link? }
 
 pub spec fn times_firm<Item: Owned>(firm: [Core<Item>], item: Item) -> Int {
@@ -133,9 +134,8 @@ fn wavering(sortings: [Grouping], consensus: [Size?], firm: [Core<Size>]) -> Lis
 
     // Only an item that's alone has no link to its own group.
     home = links.first_where(link => link.group == group) else Link { group, tally: Tally {} }
-    var others = links.filter(link => link.group != group)
-    others.sort_with(is_stronger)
-    found.push(Wavering { item, home, second_home: others.first() })
+    others = links.filter(link => link.group != group)
+    found.push(Wavering { item, home, second_home: heaviest(board, item, others) })
   }
 
   found
@@ -194,8 +194,33 @@ fn times_alone(sortings: [Grouping], item_count: Size) -> List<Tally> {
   tallies
 }
 
-// Of equal shares, the one with more evidence is stronger, and then the earlier group's.
-fn is_stronger(a: Link, b: Link) -> Bool {
-  (i128(a.tally.together) * b.tally.compared, a.tally.compared, b.group)
-    > (i128(b.tally.together) * a.tally.compared, b.tally.compared, a.group)
+// A share that this many sortings saw counts for half.
+const half_weight_witnesses = 5
+
+// A link's weight is the fraction `above / below`.
+type Weighed { link: Link, above: i128, below: i128 }
+
+// Of an item's links, the one with the greatest weight. That's its share times n / (n + 5), where n
+// sortings included both the item and some of the group.
+fn heaviest(board: Board, item: Size, links: [Link]) -> Link? {
+  var best: Weighed? = none
+  for link in links {
+    n = board.witnesses(item, link.group)
+    weighed = Weighed {
+      link,
+      above: i128(link.tally.together) * n,
+      below: i128(link.tally.compared) * (n + half_weight_witnesses),
+    }
+
+    if best is some(rival) and not weighed.beats(rival) { continue }
+    best = weighed
+  }
+
+  best?.link
+}
+
+// Of equal weights, the one with more comparisons wins, and then the earlier group's.
+fn Weighed.beats(self, other: Weighed) -> Bool {
+  (@above * other.below, @link.tally.compared, other.link.group)
+    > (other.above * @below, other.link.tally.compared, @link.group)
 }
