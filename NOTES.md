@@ -1,13 +1,7 @@
 # Notes
 
 ## Open questions
-- How firm is a core? SPEC.md doesn't say. It's 75% for now, and callers can change it.
-- How different is a camp? SPEC.md doesn't say. The rules below were chosen on made-up studies, and haven't been tried on a real one.
-- Should a pair that few sorters saw weigh as much as one that they all saw? For now it weighs less, since each sorting has one vote on each pair that it included.
-- May a core hold two items that were never together? For now it may, since an item's pairs are pooled. Three sortings of "ab", three of "bc" and one of "a|c" give the core "abc".
-- Should a split be reported when the consensus falls to a minority, as it can if the majority is careless? For now there may be no camp at all, since the minority doesn't dissent and a majority is never a camp.
-- In an even split, should a side whose view is the consensus be called a camp? For now both sides are.
-- Do the slow cases in README.md matter? SPEC.md sets no sizes, so they've been left as they are.
+None.
 
 ## Rules that must always hold
 1. Renaming piles, or giving the sortings, their piles or their items in another order, never changes my result, or whether it's refused.

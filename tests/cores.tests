@@ -25,6 +25,12 @@ test "being omitted doesn't make an item waver" {
   expect combine(study(["abx|cd", "ab|cd", "ab|cd", "ab|cd"])).wavering.is_empty()
 }
 
+test "with omissions, a core can hold two items that were never together" {
+  found = combine(study(["ab"].repeat(3) + ["bc"].repeat(3) + ["a|c"]))
+  expect core_items(found) == piles("abc")
+  expect found.pair("a", "c") == Tally { together: 0, compared: 1 }
+}
+
 test "an item that's set apart is firm, and one that's scattered isn't" {
   found = combine(study(["abx|cd|ef|z", "ab|cdx|ef|z", "ab|cd|efx|z"]))
   expect found.groups == piles("ab|cd|ef|x|z") and core_items(found) == piles("ab|cd|ef|z")
