@@ -24,7 +24,8 @@ test "the board's tallies match a count of every pair" (
   moves: List<Move>,
 ) {
   sortings = rows.map(row => Grouping.filled_by(item_count, item => row[item]))
-  var board = Board(sortings, item_count), model = Grouping.filled(item_count, none)
+  panel = Panel(sortings, item_count)
+  var board = Board(panel), model = Grouping.filled(item_count, none)
   for move in moves {
     board.lift(move.item)
     if move.group is some(group) { board.place(move.item, group) }
@@ -52,7 +53,8 @@ test "skipping wide piles loses no link that reaches the percentage, and changes
   percent: Percent,
 ) {
   sortings = rows.map(row => Grouping.filled_by(item_count, item => row[item]))
-  var board = Board.arranged(sortings, Grouping.filled_by(item_count, item => groups[item]))
+  panel = Panel(sortings, item_count)
+  var board = Board.arranged(panel, Grouping.filled_by(item_count, item => groups[item]))
   lifted = List<Size>.filled_by(item_count, item => item).filter(item => groups[item] is none)
   all = board.links(lifted)
   kept = board.links(lifted, percent, wide: each(0, 1))

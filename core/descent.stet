@@ -64,17 +64,19 @@ fn rehome(edit board: Board, block: [Size], percent: Int) -> Bool {
 // compared two parts it costs nothing to leave them joined, but that would show an omission as
 // agreement.
 fn split_strangers(edit board: Board) -> Bool {
-  var parts = graph.UnionFind()
-  for sorting in board.sortings {
-    var first_item = Map<(Size, Size?), Size>()
-    for item, place in sorting {
-      pile = place else continue
-      _ = parts.union(first_item.get_or_insert((pile, board.group_of[item]), item), item)
+  // The groups take turns, so a pile's latest item is from this group if any is.
+  var parts = graph.UnionFind(), latest = List<Size?>.filled(board.panel.pile_count, none)
+  for members in grouping.piles(board.group_of) {
+    for item in members {
+      for vote in board.panel.votes_on(item) {
+        other = replace(edit latest[vote.pile], item) else continue
+        if board.group_of[other] == board.group_of[item] { _ = parts.union(other, item) }
+      }
     }
   }
 
   split = grouping.renumbered(parts.labels(board.group_of.size).map(root => some(root)))
   if split == grouping.renumbered(board.group_of) { return false }
-  board = Board.arranged(board.sortings, split)
+  board = Board.arranged(board.panel, split)
   true
 }

@@ -1,7 +1,9 @@
 import ./grouping { Grouping }
+import ./panel { Panel }
 
 fn settled(sortings: [Grouping], start: [Size?], percent: Int = 50) -> List<List<Size>> {
-  var board = Board.arranged(sortings, start)
+  panel = Panel(sortings, start.size)
+  var board = Board.arranged(panel, start)
   settle(edit board, percent)
   grouping.piles(board.group_of)
 }

@@ -4,6 +4,7 @@ import ./board { Board, Link }
 import ./descent
 import ./grouping { Grouping, is_placed }
 import ./naming
+import ./panel { Panel }
 import ./tally { Tally }
 import ./terms { times_listed }
 
@@ -79,7 +80,8 @@ fn cores(sortings: [Grouping], consensus: [Size?], percent: Int) -> List<Core<Si
 
   groups = grouping.piles(consensus)
   solitude = times_alone(sortings, consensus.size)
-  var board = Board.arranged(sortings, consensus), found = List<Core<Size>>()
+  panel = Panel(sortings, consensus.size)
+  var board = Board.arranged(panel, consensus), found = List<Core<Size>>()
   for group, members in groups {
     invariant every item: Size {
       times_firm(found, item) <= times_listed(groups[..group], item)
@@ -120,7 +122,8 @@ fn wavering(sortings: [Grouping], consensus: [Size?], firm: [Core<Size>]) -> Lis
   }
 
   in_cores = Set.of(firm.flat_map(core => core.items))
-  var board = Board.arranged(sortings, consensus), found = List<Wavering<Size>>()
+  panel = Panel(sortings, consensus.size)
+  var board = Board.arranged(panel, consensus), found = List<Wavering<Size>>()
   for item in 0..consensus.size {
     invariant every other: Size {
       times_wavering(found, other) == Int(other < item and not in_cores.has(other))
@@ -150,11 +153,12 @@ fn firm_sets(sortings: [Grouping], members: [Size], percent: Int) -> List<List<S
   }
 
   within = sortings.map(sorting => grouping.renumbered(members.map(item => sorting[item])))
+  panel = Panel(within, members.size)
 
   // Wearing the whole group down can't split it in the middle, and building it up from nothing can
   // miss a large set whose pairs are only just firm. So both are tried.
-  var worn = Board.arranged(within, Grouping.filled(members.size, 0))
-  var built = Board(within, members.size)
+  var worn = Board.arranged(panel, Grouping.filled(members.size, 0))
+  var built = Board(panel)
   descent.settle(edit worn, percent)
   descent.settle(edit built, percent)
   best = if built.inside.merit(percent) > worn.inside.merit(percent) { built } else { worn }

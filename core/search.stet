@@ -7,6 +7,7 @@
 import ./board { Board }
 import ./descent
 import ./grouping { Grouping, completed, is_complete, total_disagreements, total_disputed }
+import ./panel { Panel }
 import ./shaking
 
 const half = 50
@@ -40,14 +41,16 @@ pub fn best_grouping(sortings: [Grouping], item_count: Size) -> Candidate {
 
 // A quick guess at the best grouping, which promises nothing.
 pub fn rough_grouping(sortings: [Grouping], item_count: Size) -> Grouping {
-  var board = Board(sortings, item_count)
+  panel = Panel(sortings, item_count)
+  var board = Board(panel)
   descent.settle(edit board, half)
   board.group_of
 }
 
 // Adds the items that a view omits, each where all of the sortings say that it fits best.
 pub fn filled_in(sortings: [Grouping], view: [Size?]) -> Grouping {
-  var board = Board.arranged(sortings, view)
+  panel = Panel(sortings, view.size)
+  var board = Board.arranged(panel, view)
   omitted = List<Size>.filled_by(view.size, item => item).filter(item => view[item] is none)
   descent.settle_items(edit board, omitted, half)
   board.group_of
@@ -66,7 +69,8 @@ fn scored(sortings: [Grouping], proposal: [Size?]) -> Candidate {
 fn explore(sortings: [Grouping], item_count: Size, given: [Candidate]) -> Grouping {
   claim if every sorting in sortings { sorting.size == item_count } { result.size == item_count }
 
-  var best = Board(sortings, item_count)
+  panel = Panel(sortings, item_count)
+  var best = Board(panel)
   descent.settle(edit best, half)
 
   // Omitted items start off the board, since a group for each would slow down every move.
@@ -74,7 +78,7 @@ fn explore(sortings: [Grouping], item_count: Size, given: [Candidate]) -> Groupi
   var starts = ranking.map(s => sortings[s][..])
   starts.dedup()
   for start in starts.first_items(start_count) {
-    var board = Board.arranged(sortings, start)
+    var board = Board.arranged(panel, start)
     descent.settle(edit board, half)
     if board.inside.merit(half) > best.inside.merit(half) { best = board }
   }

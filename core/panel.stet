@@ -1,0 +1,51 @@
+// The sortings, looked up by item. Work on an item then costs nothing for those that omitted it.
+
+import ./grouping { Grouping }
+
+// Where a sorting put an item. Piles are numbered across all of the sortings. These are a large
+// study's bulk, so they're kept narrow.
+pub data Vote { sorting: u32, pile: u32 }
+
+pub type Panel {
+  pub readonly item_count: Size,
+  pub readonly sorting_count: Size,
+  pub readonly pile_count: Size,
+  most_omitted: Int,   // The most sortings that omit one item, of the items that any includes.
+  votes: List<Vote>,   // By item and then sorting.
+  starts: List<Size>,  // Where each item's votes start, and then where the last item's end.
+}
+
+pub fn Panel.new(sortings: [Grouping], item_count: Size) -> Panel {
+  counts = List.filled_by(item_count, item => sortings.count(sorting => sorting[item] is not none))
+  var starts: List<Size> = [0]
+  for item, count in counts { starts.push(starts[item] + count) }
+
+  var votes = List.filled(starts[item_count], Vote { sorting: 0, pile: 0 })
+  var next = copy starts, pile_count = 0
+  for s, sorting in sortings {
+    first_pile = pile_count
+    for item, place in sorting {
+      pile = first_pile + (place else continue)
+      votes[next[item]] = Vote { sorting: u32(s), pile: u32(pile) }
+      next[item] += 1
+      pile_count = max(pile_count, pile + 1)
+    }
+  }
+
+  fewest_votes = counts.filter(count => count > 0).min() else sortings.size
+  Panel {
+    item_count,
+    sorting_count: sortings.size,
+    pile_count,
+    most_omitted: sortings.size - fewest_votes,
+    votes,
+    starts,
+  }
+}
+
+pub fn Panel.votes_on(self, item: Size) -> [Vote] { @votes[@starts[item]..@starts[item + 1]] }
+
+// At least this many sortings compared an item with any other one that's in some sorting.
+pub fn Panel.fewest_compared(self, item: Size) -> Int {
+  max(@votes_on(item).size - @most_omitted, 0)
+}
