@@ -1,6 +1,7 @@
 // The sortings, looked up by item. Work on an item then costs nothing for those that omitted it.
 
 import ./grouping { Grouping }
+import ./tally { Tally }
 
 // Where a sorting put an item. Piles are numbered across all of the sortings. These are a large
 // study's bulk, so they're kept narrow.
@@ -48,4 +49,29 @@ pub fn Panel.votes_on(self, item: Size) -> [Vote] { @votes[@starts[item]..@start
 // At least this many sortings compared an item with any other one that's in some sorting.
 pub fn Panel.fewest_compared(self, item: Size) -> Int {
   max(@votes_on(item).size - @most_omitted, 0)
+}
+
+// The tally of every pair that shares one of these piles.
+pub fn Panel.inside(self, piles: [List<Size>]) -> Tally {
+  var in_pile = List.filled(@pile_count, 0), in_sorting = List.filled(@sorting_count, 0)
+  var total = Tally {}
+  for members in piles {
+    for item in members {
+      for vote in @votes_on(item) {
+        total.together += in_pile[vote.pile]
+        total.compared += in_sorting[vote.sorting]
+        in_pile[vote.pile] += 1
+        in_sorting[vote.sorting] += 1
+      }
+    }
+
+    for item in members {
+      for vote in @votes_on(item) {
+        in_pile[vote.pile] = 0
+        in_sorting[vote.sorting] = 0
+      }
+    }
+  }
+
+  total
 }

@@ -31,12 +31,29 @@ pub fn best_grouping(sortings: [Grouping], item_count: Size) -> Candidate {
     if is_complete(sorting) { result.disagreements <= total_disputed(sortings, sorting) }
   }
 
-  // Each sorting competes as it stands, so the claims don't depend on how well the search works.
-  // The search wins a tie, since only its answer is sure to be settled.
-  given = sortings.map(sorting => scored(sortings, sorting))
-  found = scored(sortings, explore(sortings, item_count, given))
-  rival = given.min_by(candidate => candidate.disagreements) else return found
-  if rival.disagreements < found.disagreements { rival } else { found }
+  panel = Panel(sortings, item_count)
+  ranking = ranked(panel, sortings)
+  found = scored(sortings, explore(panel, ranking.map(s => sortings[s][..])))
+
+  // The best sorting competes as it stands. So does each complete one, so that the claims don't
+  // depend on the ranking or the search. The search wins a tie, since only its answer is sure to be
+  // settled.
+  leader = ranking.first() else return found
+  var best = scored(sortings, sortings[leader])
+  for sorting in sortings {
+    if sorting.has(none) { continue }
+    rival = scored(sortings, sorting)
+    if rival.disagreements < best.disagreements { best = rival }
+  }
+
+  if best.disagreements < found.disagreements { best } else { found }
+}
+
+// Orders the sortings by their disagreements with them all, if each item that they omitted is left
+// alone. Scoring each one would visit every other, however little the two share.
+fn ranked(panel: Panel, sortings: [Grouping]) -> List<Size> {
+  margins = sortings.map(sorting => panel.inside(grouping.piles(sorting)).margin(half))
+  List<Size>.filled_by(sortings.size, s => s).sorted_by(s => -margins[s])
 }
 
 // A quick guess at the best grouping, which promises nothing.
@@ -66,16 +83,15 @@ fn scored(sortings: [Grouping], proposal: [Size?]) -> Candidate {
 }
 
 // Settles an empty board and each of the best few sortings, and then shakes the best outcome.
-fn explore(sortings: [Grouping], item_count: Size, given: [Candidate]) -> Grouping {
-  claim if every sorting in sortings { sorting.size == item_count } { result.size == item_count }
+fn explore(panel: Panel, take starts: List<[Size?]>) -> Grouping {
+  claim if every start in old starts { start.size == panel.item_count } {
+    result.size == panel.item_count
+  }
 
-  panel = Panel(sortings, item_count)
   var best = Board(panel)
   descent.settle(edit best, half)
 
   // Omitted items start off the board, since a group for each would slow down every move.
-  ranking = List<Size>.filled_by(sortings.size, s => s).sorted_by(s => given[s].disagreements)
-  var starts = ranking.map(s => sortings[s][..])
   starts.dedup()
   for start in starts.first_items(start_count) {
     var board = Board.arranged(panel, start)

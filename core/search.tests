@@ -53,3 +53,14 @@ test "small studies get the best grouping that there is" {
   sortings = random_sortings(each(0..500), 7)
   expect best_grouping(sortings, 7).disagreements == fewest_possible(sortings, [])
 }
+
+type Pile = Size where it < 3
+
+test "sortings are ranked by their disagreements, and ties keep their order" (
+  rows: List<[Pile?; 6]>,
+) {
+  sortings = rows.map(row => Grouping.filled_by(6, item => row[item]))
+  everyone = List<Size>.filled_by(sortings.size, s => s)
+  expect ranked(Panel(sortings, 6), sortings)
+    == everyone.sorted_by(s => scored(sortings, sortings[s]).disagreements)
+}
