@@ -9,6 +9,7 @@ import ./core/board
 import ./core/camps
 import ./core/firmness { is_at_home, times_firm, times_wavering }
 import ./core/grouping { Grouping, is_complete, total_disputed }
+import ./core/hand { Hand }
 import ./core/labels
 import ./core/naming { stands_for }
 import ./core/search
@@ -149,10 +150,10 @@ fn report<Item: Owned + Copy>(take evidence: Study<Item>, options: Options) -> C
       and result.disagreements == total_disputed(evidence.sortings, places)
   }
 
-  best = search.best_grouping(evidence.sortings, evidence.items.size)
-  (cores, wavering) =
-    firmness.divide(evidence.sortings, best.grouping, evidence.items, options.firm_percent)
-  dissenters = camps.find(evidence.sortings, best.grouping, options.min_camp_percent)
+  hands = evidence.sortings.map(sorting => Hand(sorting))
+  best = search.best_grouping(hands, evidence.items.size)
+  (cores, wavering) = firmness.divide(hands, best.grouping, evidence.items, options.firm_percent)
+  dissenters = camps.find(hands, best.grouping, options.min_camp_percent)
 
   Consensus {
     groups: naming.piles(best.grouping, evidence.items),

@@ -1,15 +1,18 @@
 // Arranges sortings in a tree of ever larger blocs, by joining the most alike first.
 
-import ./grouping { Grouping }
+import ./grouping
+import ./hand { Hand }
 
 // Of the pairs of items that two sortings both included, how many they disagree about. Adding these
 // up, and not averaging their rates, gives little say to sortings that barely overlap.
 pub data Discord { disputed: Int = 0, compared: Int = 0 }
 
-pub fn Discord.between(a: [Size?], b: [Size?]) -> Discord {
-  var shared = 0
-  for item, place in a { shared += Int(place is not none and b[item] is not none) }
-  Discord { disputed: grouping.disagreements(a, b), compared: shared * (shared - 1) / 2 }
+pub fn Discord.between(a: Hand, b: Hand) -> Discord {
+  shared = a.shared_with(b)
+  Discord {
+    disputed: grouping.disagreements(a.places, b.places, shared),
+    compared: shared.size * (shared.size - 1) / 2,
+  }
 }
 
 fn Discord.plus(self, other: Discord) -> Discord {
@@ -31,15 +34,15 @@ pub data Bloc {
 
 // Returns each bloc after its halves, so the last one has everyone. Equal sortings are never
 // parted.
-pub fn tree(sortings: [Grouping]) -> List<Bloc> {
-  alike = List<Size>.filled_by(sortings.size, s => s).group_by(s => sortings[s]).values()
-  var gaps = gaps_between(sortings, alike)
+pub fn tree(hands: [Hand]) -> List<Bloc> {
+  alike = List<Size>.filled_by(hands.size, s => s).group_by(s => hands[s].places).values()
+  var gaps = gaps_between(hands, alike)
   var blocs = List.filled_by(alike.size, at => {
-    sorting = sortings[alike[at][0]]
+    hand = hands[alike[at][0]]
     Bloc {
       members: alike[at],
       halves: [],
-      inner: Discord.between(sorting, sorting),
+      inner: Discord.between(hand, hand),
       outer: total(gaps[at]),
     }
   })
@@ -67,11 +70,11 @@ pub fn tree(sortings: [Grouping]) -> List<Bloc> {
   blocs
 }
 
-fn gaps_between(sortings: [Grouping], alike: [List<Size>]) -> List<List<Discord>> {
+fn gaps_between(hands: [Hand], alike: [List<Size>]) -> List<List<Discord>> {
   var gaps = List.filled(alike.size, List.filled(alike.size, Discord {}))
   for a in 0..alike.size {
     for b in 0..a {
-      once = Discord.between(sortings[alike[a][0]], sortings[alike[b][0]])
+      once = Discord.between(hands[alike[a][0]], hands[alike[b][0]])
       times = alike[a].size * alike[b].size
       gaps[a][b] = Discord { disputed: once.disputed * times, compared: once.compared * times }
       gaps[b][a] = gaps[a][b]

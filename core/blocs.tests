@@ -1,13 +1,16 @@
+import ./grouping { Grouping }
+import ./hand { hands_of }
+
 const item_count = 5
 
 type Pile = Size where it < 3
 
 fn pooled(sortings: [Grouping], these: [Size], those: [Size]) -> Discord {
-  total(these.flat_map(a => those.map(b => Discord.between(sortings[a], sortings[b]))))
+  total(these.flat_map(a => those.map(b => Discord.between(Hand(sortings[a]), Hand(sortings[b])))))
 }
 
 test "discord is counted over the pairs that both sortings included" {
-  expect Discord.between([0, 0, 1, 1, none], [none, 0, 0, 0, 0])
+  expect Discord.between(Hand([0, 0, 1, 1, none]), Hand([none, 0, 0, 0, 0]))
     == Discord { disputed: 2, compared: 3 }
 }
 
@@ -19,14 +22,14 @@ test "the most alike are joined first, and those with nothing in common last" {
     [0, 0, 1, 2],
     [0, 0, 1, 1],
   ]
-  expect tree(sortings).map(bloc => bloc.members)
+  expect tree(hands_of(sortings)).map(bloc => bloc.members)
     == [[0, 4], [1], [2], [3], [0, 3, 4], [0, 2, 3, 4], [0, 1, 2, 3, 4]]
 }
 
 test "each bloc joins two that were each other's nearest" (rows: List<[Pile?; item_count]>) {
   sortings = rows.map(row => Grouping.filled_by(item_count, item => row[item]))
   everyone = List<Size>.filled_by(sortings.size, s => s)
-  blocs = tree(sortings)
+  blocs = tree(hands_of(sortings))
   expect (blocs.last()?.members else []) == everyone
 
   var open = List<Size>()

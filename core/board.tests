@@ -1,3 +1,5 @@
+import ./hand { hands_of }
+
 const item_count = 5
 
 type Number = Size where it < item_count
@@ -24,7 +26,7 @@ test "the board's tallies match a count of every pair" (
   moves: List<Move>,
 ) {
   sortings = rows.map(row => Grouping.filled_by(item_count, item => row[item]))
-  panel = Panel(sortings, item_count)
+  panel = Panel(hands_of(sortings), item_count)
   var board = Board(panel), model = Grouping.filled(item_count, none)
   for move in moves {
     board.lift(move.item)
@@ -53,7 +55,7 @@ test "skipping wide piles loses no link that reaches the percentage, and changes
   percent: Percent,
 ) {
   sortings = rows.map(row => Grouping.filled_by(item_count, item => row[item]))
-  panel = Panel(sortings, item_count)
+  panel = Panel(hands_of(sortings), item_count)
   var board = Board.arranged(panel, Grouping.filled_by(item_count, item => groups[item]))
   lifted = List<Size>.filled_by(item_count, item => item).filter(item => groups[item] is none)
   all = board.links(lifted)

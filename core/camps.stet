@@ -6,9 +6,9 @@
 import graph
 import ./blocs { Bloc }
 import ./grouping { Grouping, disagreements, disputed_pairs, is_complete, total_disputed }
-import ./moves
+import ./hand { Hand, sortings_of }
 import ./search
-import ./stance { Stance, seen_by, with_a_say }
+import ./stance { Stance, with_a_say }
 
 // A camp's view is the consensus of its members, and omits what they all did.
 pub data Camp { members: List<Size>, view: Grouping }
@@ -21,24 +21,24 @@ spec fn Camp.dissents(self, sortings: [Grouping], other: [Size?]) -> Bool {
 }
 
 // Returns the largest camps first. Nobody is in two.
-pub fn find(sortings: [Grouping], consensus: [Size?], min_percent: Int) -> List<Camp> {
-  claim result.is_empty() or total_disputed(sortings, consensus) > 0
-  claim every camp in result { 2 * camp.members.size <= sortings.size }
+pub fn find(hands: [Hand], consensus: [Size?], min_percent: Int) -> List<Camp> {
+  claim result.is_empty() or total_disputed(sortings_of(hands), consensus) > 0
+  claim every camp in result { 2 * camp.members.size <= hands.size }
 
-  min_size = max(2, (sortings.size * min_percent).ceil_div(100))
-  if 2 * min_size > sortings.size { return [] }
+  min_size = max(2, (hands.size * min_percent).ceil_div(100))
+  if 2 * min_size > hands.size { return [] }
 
   // A large camp can pull the consensus away from a united majority. That mustn't make camps of the
   // majority's parts, so a camp has to differ from both.
-  tree = blocs.tree(sortings)
+  tree = blocs.tree(hands)
   var opposed: List<Grouping> = [consensus]
-  if majority_view(tree, sortings, consensus) is some(view) { opposed.push(view) }
+  if majority_view(tree, hands, consensus) is some(view) { opposed.push(view) }
 
   // Those who are left in a bloc once it has given up a camp may hold another.
   var found = List<Camp>(), taken = Set<Size>(), waiting: List<Size> = [tree.size - 1]
   while waiting.pop() is some(at) {
     rest = tree[at].members.filter(s => not taken.has(s))
-    if stands_apart(tree[at]) and camp_among(rest, sortings, opposed, min_size) is some(camp) {
+    if stands_apart(tree[at]) and camp_among(rest, hands, opposed, min_size) is some(camp) {
       taken.extend(camp.members)
       found.push(camp)
       waiting.push(at)
@@ -47,13 +47,13 @@ pub fn find(sortings: [Grouping], consensus: [Size?], min_percent: Int) -> List<
     }
   }
 
-  proof if found.size > 0 { dissent_is_dispute(sortings, consensus, found[0]) }
+  proof if found.size > 0 { dissent_is_dispute(sortings_of(hands), consensus, found[0]) }
 
   // In an even split the consensus may fall to either side, which doesn't make it the mainstream.
   if found is [camp] {
-    others = with_a_say(sortings, camp.view, consensus).filter(s => not camp.members.has(s))
+    others = with_a_say(hands, camp.view, consensus).filter(s => not camp.members.has(s))
     if others.size == camp.members.size {
-      if camp_among(others, sortings, [camp.view], min_size) is some(rival) { found.push(rival) }
+      if camp_among(others, hands, [camp.view], min_size) is some(rival) { found.push(rival) }
     }
   }
 
@@ -62,45 +62,40 @@ pub fn find(sortings: [Grouping], consensus: [Size?], min_percent: Int) -> List<
 
 // The view of the most alike majority, if most of those with a say side with it against the
 // consensus. They don't if it's only camps that look alike, or a camp and some bystanders.
-fn majority_view(tree: [Bloc], sortings: [Grouping], consensus: [Size?]) -> Grouping? {
-  bloc = try tree.first_where(bloc => is_majority(bloc.members, sortings))
-  view = search.filled_in(sortings, rough_view_of(bloc.members.map(s => sortings[s])))
-  voters = with_a_say(sortings, view, consensus)
-  supporters = voters.count(s => Stance.of(sortings[s], view, consensus).leans_to_view())
+fn majority_view(tree: [Bloc], hands: [Hand], consensus: [Size?]) -> Grouping? {
+  bloc = try tree.first_where(bloc => is_majority(bloc.members, hands))
+  view = search.filled_in(hands, rough_view_of(bloc.members.map(s => hands[s])))
+  voters = with_a_say(hands, view, consensus)
+  supporters = voters.count(s => Stance.of(hands[s], view, consensus).leans_to_view())
   if 2 * supporters > voters.size { view } else { none }
 }
 
 // The first of `opposed` is the mainstream view, which is usually the consensus.
-fn camp_among(
-  candidates: [Size],
-  sortings: [Grouping],
-  opposed: [Grouping],
-  min_size: Int,
-) -> Camp? {
+fn camp_among(candidates: [Size], hands: [Hand], opposed: [Grouping], min_size: Int) -> Camp? {
   proved require min_size >= 2
   claim if result is some(camp) {
-    every other in opposed { camp.dissents(sortings, other) }
+    every other in opposed { camp.dissents(sortings_of(hands), other) }
   }
 
-  claim if result is some(camp) { 2 * camp.members.size <= sortings.size }
+  claim if result is some(camp) { 2 * camp.members.size <= hands.size }
 
   if candidates.size < min_size { return none }
 
   // Most blocs just share the consensus, and a rough view shows that at far less cost.
-  theirs = candidates.map(s => sortings[s])
+  theirs = candidates.map(s => hands[s])
   rough = rough_view_of(theirs)
   if not is_worth_describing(rough, theirs, opposed) { return none }
 
   // Bystanders look like everyone, and mustn't make a camp pass for a majority.
   voters = with_a_say(theirs, rough, opposed[0]).map(at => candidates[at])
-  if is_majority(voters, sortings) { return none }
+  if is_majority(voters, hands) { return none }
 
-  camp = try rally(sortings, voters, opposed, min_size)
-  loyal = camp.members.map(s => sortings[s])
+  camp = try rally(hands, voters, opposed, min_size)
+  loyal = camp.members.map(s => hands[s])
   if is_worth_describing(camp.view, loyal, opposed) { camp } else { none }
 }
 
-fn is_majority(members: [Size], sortings: [Grouping]) -> Bool { 2 * members.size > sortings.size }
+fn is_majority(members: [Size], hands: [Hand]) -> Bool { 2 * members.size > hands.size }
 
 // Whether its halves disagree with each other at most three quarters as often as with the rest.
 fn stands_apart(bloc: Bloc) -> Bool {
@@ -110,39 +105,39 @@ fn stands_apart(bloc: Bloc) -> Bool {
 }
 
 // A view costs its own moves to describe, and its members have to save more than that.
-fn is_worth_describing(view: [Size?], theirs: [Grouping], opposed: [Grouping]) -> Bool {
+fn is_worth_describing(view: Grouping, theirs: [Hand], opposed: [Grouping]) -> Bool {
   opposed.all(other => {
-    theirs.sum(sorting => moves_saved(sorting, view, other)) > moves.between(view, other)
+    theirs.sum(hand => moves_saved(hand, view, other)) > Hand(view).moves_to(other)
   })
 }
 
 // What's saved by describing a sorting from `view` and not `other`, or 0 if it's better left as it
 // is. Naming a member costs one move, so a difference over a single item never pays, however many
 // share it. That's an item that wavers, and not a camp.
-fn moves_saved(sorting: [Size?], view: [Size?], other: [Size?]) -> Int {
-  max(moves.between(sorting, other) - moves.between(sorting, view) - 1, 0)
+fn moves_saved(hand: Hand, view: [Size?], other: [Size?]) -> Int {
+  max(hand.moves_to(other) - hand.moves_to(view) - 1, 0)
 }
 
 // Drops the members who don't hold their view against each opposed one, or whose part of it is no
 // other member's.
-fn rally(sortings: [Grouping], candidates: [Size], opposed: [Grouping], min_size: Int) -> Camp? {
+fn rally(hands: [Hand], candidates: [Size], opposed: [Grouping], min_size: Int) -> Camp? {
   proved require min_size >= 2
   claim if result is some(camp) {
-    every other in opposed { camp.dissents(sortings, other) }
+    every other in opposed { camp.dissents(sortings_of(hands), other) }
   }
 
   claim if result is some(camp) { camp.members.size <= candidates.size }
 
   var members = copy candidates
   while members.size >= min_size {
-    view = view_of(members.map(s => sortings[s]))
-    loyal = members.filter(s => prefers(sortings[s], view, opposed))
+    view = view_of(members.map(s => hands[s]))
+    loyal = members.filter(s => prefers(hands[s], view, opposed))
     if loyal.size < members.size {
       members = loyal
       continue
     }
 
-    allies = largest_alliance(sortings, members, view, opposed[0])
+    allies = largest_alliance(hands, members, view, opposed[0])
     if allies.size >= members.size { return Camp { members, view } }
     members = allies
   }
@@ -153,61 +148,61 @@ fn rally(sortings: [Grouping], candidates: [Size], opposed: [Grouping], min_size
 // A view takes in whatever only some members sorted, so each may hold it for a different reason.
 // Two are allies if both prefer it on the items that both sorted, and an alliance is a chain of
 // those.
-fn largest_alliance(
-  sortings: [Grouping],
-  members: [Size],
-  view: [Size?],
-  other: [Size?],
-) -> List<Size> {
+fn largest_alliance(hands: [Hand], members: [Size], view: [Size?], other: [Size?]) -> List<Size> {
   var alliances = graph.UnionFind()
   for at, a in members {
     for b in members[..at] {
       if alliances.find(a) == alliances.find(b) { continue }
-      overlaps = [seen_by(sortings[a], sortings[b]), seen_by(sortings[b], sortings[a])]
-      if overlaps.all(part => disagreements(part, view) < disagreements(part, other)) {
+      shared = hands[a].shared_with(hands[b])
+      if [a, b].all(s => {
+        disagreements(hands[s].places, view, shared) < disagreements(hands[s].places, other, shared)
+      }) {
         _ = alliances.union(a, b)
       }
     }
   }
 
-  labels = alliances.labels(sortings.size)
+  labels = alliances.labels(hands.size)
   members.group_by(s => labels[s]).values().max_by(allies => allies.size) else []
 }
 
-fn prefers(sorting: [Size?], view: [Size?], opposed: [Grouping]) -> Bool {
+fn prefers(hand: Hand, view: [Size?], opposed: [Grouping]) -> Bool {
   claim if result {
     every other in opposed {
-      disputed_pairs(sorting, view) < disputed_pairs(sorting, other)
+      disputed_pairs(hand.places, view) < disputed_pairs(hand.places, other)
     }
   }
 
-  distance = disagreements(sorting, view)
+  distance = hand.disagreements(view)
   opposed.all(other => {
-    distance < disagreements(sorting, other) and Stance.of(sorting, view, other).holds_view()
+    distance < hand.disagreements(other) and Stance.of(hand, view, other).holds_view()
   })
 }
 
-fn view_of(theirs: [Grouping]) -> Grouping {
-  claim every sorting in theirs {
+fn view_of(theirs: [Hand]) -> Grouping {
+  claim every sorting in sortings_of(theirs) {
     if is_complete(sorting) {
-      total_disputed(theirs, result) <= total_disputed(theirs, sorting)
+      total_disputed(sortings_of(theirs), result) <= total_disputed(sortings_of(theirs), sorting)
     }
   }
 
-  seen_part(search.best_grouping(theirs, theirs[0].size).grouping, theirs)
+  seen_part(search.best_grouping(theirs, theirs[0].places.size).grouping, theirs)
 }
 
-fn rough_view_of(theirs: [Grouping]) -> Grouping {
-  seen_part(search.rough_grouping(theirs, theirs[0].size), theirs)
+fn rough_view_of(theirs: [Hand]) -> Grouping {
+  seen_part(search.rough_grouping(theirs, theirs[0].places.size), theirs)
 }
 
 // Omits the items that all of these sortings did.
-fn seen_part(view: [Size?], theirs: [Grouping]) -> Grouping {
-  claim if any sorting in theirs { is_complete(sorting) } { result == view }
+fn seen_part(view: [Size?], theirs: [Hand]) -> Grouping {
+  claim if any sorting in sortings_of(theirs) { is_complete(sorting) } { result == view }
 
-  Grouping.filled_by(view.size, item => {
-    if theirs.all(sorting => sorting[item] is none) { none } else { view[item] }
-  })
+  var part = Grouping.filled(view.size, none)
+  for hand in theirs {
+    for item in hand.items { part[item] = view[item] }
+  }
+
+  part
 }
 
 proof fn dissent_is_dispute(sortings: [Grouping], consensus: [Size?], camp: Camp) {

@@ -1,8 +1,9 @@
 import ./grouping { Grouping }
+import ./hand { hands_of }
 import ./panel { Panel }
 
 fn settled(sortings: [Grouping], start: [Size?], percent: Int = 50) -> List<List<Size>> {
-  panel = Panel(sortings, start.size)
+  panel = Panel(hands_of(sortings), start.size)
   var board = Board.arranged(panel, start)
   settle(edit board, percent)
   grouping.piles(board.group_of)

@@ -3,6 +3,7 @@
 import ./board { Board, Link }
 import ./descent
 import ./grouping { Grouping, is_placed }
+import ./hand { Hand }
 import ./naming
 import ./panel { Panel }
 import ./tally { Tally }
@@ -33,7 +34,7 @@ pub spec fn is_at_home<Item: Owned>(core: Core<Item>, groups: [List<Item>]) -> B
 
 // Returns the cores and the wavering items, by name.
 pub fn divide<Item: Owned + Copy>(
-  sortings: [Grouping],
+  hands: [Hand],
   consensus: [Size?],
   names: [Item],
   percent: Int,
@@ -50,8 +51,8 @@ pub fn divide<Item: Owned + Copy>(
     every core in result.0 { is_at_home(core, groups) }
   }
 
-  firm = cores(sortings, consensus, percent)
-  drifters = wavering(sortings, consensus, firm)
+  firm = cores(hands, consensus, percent)
+  drifters = wavering(hands, consensus, firm)
   named_firm = firm.map(core => Core { group: core.group, items: naming.named(core.items, names) })
   named_drifters = drifters.map(each => {
     Wavering { item: names[each.item], home: each.home, second_home: each.second_home }
@@ -74,13 +75,13 @@ pub fn divide<Item: Owned + Copy>(
 }
 
 // Returns the cores in the order of their groups, and then of their first items.
-fn cores(sortings: [Grouping], consensus: [Size?], percent: Int) -> List<Core<Size>> {
+fn cores(hands: [Hand], consensus: [Size?], percent: Int) -> List<Core<Size>> {
   claim every item: Size { times_firm(result, item) <= Int(is_placed(consensus, item)) }
   claim every core in result { is_at_home(core, grouping.piles(consensus)) }
 
   groups = grouping.piles(consensus)
-  solitude = times_alone(sortings, consensus.size)
-  panel = Panel(sortings, consensus.size)
+  solitude = times_alone(hands, consensus.size)
+  panel = Panel(hands, consensus.size)
   var board = Board.arranged(panel, consensus), found = List<Core<Size>>()
   for group, members in groups {
     invariant every item: Size {
@@ -100,7 +101,7 @@ fn cores(sortings: [Grouping], consensus: [Size?], percent: Int) -> List<Core<Si
     }
 
     // Items can keep together and still drift as one, so a lesser set also has to stay at home.
-    sets = firm_sets(sortings, members, percent)
+    sets = firm_sets(hands, members, percent)
     for at, items in sets {
       invariant every item: Size {
         times_firm(found, item)
@@ -116,13 +117,13 @@ fn cores(sortings: [Grouping], consensus: [Size?], percent: Int) -> List<Core<Si
 }
 
 // Returns the items that are in none of the cores, in order.
-fn wavering(sortings: [Grouping], consensus: [Size?], firm: [Core<Size>]) -> List<Wavering<Size>> {
+fn wavering(hands: [Hand], consensus: [Size?], firm: [Core<Size>]) -> List<Wavering<Size>> {
   claim every item: Size {
     times_wavering(result, item) == Int(item < consensus.size and times_firm(firm, item) == 0)
   }
 
   in_cores = Set.of(firm.flat_map(core => core.items))
-  panel = Panel(sortings, consensus.size)
+  panel = Panel(hands, consensus.size)
   var board = Board.arranged(panel, consensus), found = List<Wavering<Size>>()
   for item in 0..consensus.size {
     invariant every other: Size {
@@ -145,15 +146,15 @@ fn wavering(sortings: [Grouping], consensus: [Size?], firm: [Core<Size>]) -> Lis
 }
 
 // Finds sets of two or more members, in which each one's tally with the rest reaches `percent`.
-fn firm_sets(sortings: [Grouping], members: [Size], percent: Int) -> List<List<Size>> {
+fn firm_sets(hands: [Hand], members: [Size], percent: Int) -> List<List<Size>> {
   proved require members.all_distinct(item => item)
   claim every item: Size { times_listed(result, item) <= members.count_of(item) }
   claim every set in result {
     set.size >= 2 and every item in set { members.has(item) }
   }
 
-  within = sortings.map(sorting => grouping.renumbered(members.map(item => sorting[item])))
-  panel = Panel(within, members.size)
+  within = hands.map(hand => grouping.renumbered(members.map(item => hand.places[item])))
+  panel = Panel(within.map(places => Hand(places)), members.size)
 
   // Wearing the whole group down can't split it in the middle, and building it up from nothing can
   // miss a large set whose pairs are only just firm. So both are tried.
@@ -186,10 +187,10 @@ fn drifts(edit board: Board, items: [Size], percent: Int) -> Bool {
 }
 
 // For each item, how many of the sortings that included it gave it a pile of its own.
-fn times_alone(sortings: [Grouping], item_count: Size) -> List<Tally> {
+fn times_alone(hands: [Hand], item_count: Size) -> List<Tally> {
   var tallies = List.filled(item_count, Tally {})
-  for sorting in sortings {
-    for pile in grouping.piles(sorting) {
+  for hand in hands {
+    for pile in grouping.piles(hand.places) {
       for item in pile { tallies[item].compared += 1 }
       if pile is [item] { tallies[item].together += 1 }
     }

@@ -93,32 +93,38 @@ pub spec fn total_disputed(sortings: [Grouping], grouping: [Size?]) -> Int {
   sortings.sum(sorting => disputed_pairs(sorting, grouping))
 }
 
-// Counts the disputed pairs in one pass, without visiting each pair.
-pub fn disagreements(a: [Size?], b: [Size?]) -> Int {
+// The same as `disputed_pairs`, for just the pairs among some items.
+pub spec fn disputed_among(a: [Size?], b: [Size?], among: [Size]) -> Int {
+  last = among.last() else return 0
+  earlier = among[..among.size - 1]
+  disputed_among(a, b, earlier) + earlier.count(j => is_disputed(a, b, last, j))
+}
+
+// Counts the disputed pairs among some items in one pass, without visiting each pair.
+pub fn disagreements(a: [Size?], b: [Size?], among: [Size]) -> Int {
   require a.size == b.size
-  claim result == disputed_pairs(a, b)
+  claim result == disputed_among(a, b, among)
 
   var in_a = Map<Size, Int>(), in_b = Map<Size, Int>(), in_both = Map<(Size, Size), Int>()
   var total = 0
-  for item in 0..a.size {
-    invariant total
-      == range_list(0, item).sum(i => range_list(0, i).count(j => is_disputed(a, b, i, j)))
+  for at, item in among {
+    invariant total == disputed_among(a, b, among[..at])
     invariant every p: Size {
-      (in_a.get(p) else 0) == range_list(0, item).count(j => is_shared(a, b, j) and a[j] == p)
+      (in_a.get(p) else 0) == among[..at].count(j => is_shared(a, b, j) and a[j] == p)
     }
 
     invariant every q: Size {
-      (in_b.get(q) else 0) == range_list(0, item).count(j => is_shared(a, b, j) and b[j] == q)
+      (in_b.get(q) else 0) == among[..at].count(j => is_shared(a, b, j) and b[j] == q)
     }
 
     invariant every key: (Size, Size) {
       (in_both.get(key) else 0)
-        == range_list(0, item).count(j => is_shared(a, b, j) and a[j] == key.0 and b[j] == key.1)
+        == among[..at].count(j => is_shared(a, b, j) and a[j] == key.0 and b[j] == key.1)
     }
 
     pile_a = a[item] else continue
     pile_b = b[item] else continue
-    proof disputes_of_item(a, b, item, pile_a, pile_b, item)
+    proof disputes_of_item(a, b, item, pile_a, pile_b, among[..at])
 
     // The item is in dispute with each earlier one that shares just one of its two piles.
     total += count_in(edit in_a, pile_a)
@@ -136,21 +142,15 @@ fn count_in<K: Key + Plain>(edit counts: Map<K, Int>, key: K) -> Int {
   count - 1
 }
 
-pub fn total_disagreements(sortings: [Grouping], grouping: [Size?]) -> Int {
-  claim result == total_disputed(sortings, grouping)
+proof fn disputes_of_item(a: [Size?], b: [Size?], item: Int, p: Size, q: Size, others: [Size]) {
+  require is_shared(a, b, item), a[item] == p, b[item] == q
+  decreases others.size
+  claim others.count(j => is_disputed(a, b, item, j))
+    == others.count(j => is_shared(a, b, j) and a[j] == p)
+      + others.count(j => is_shared(a, b, j) and b[j] == q)
+      - 2 * others.count(j => is_shared(a, b, j) and a[j] == p and b[j] == q)
 
-  var total = 0
-  for sorting in sortings { total += disagreements(sorting, grouping) }
-  total
-}
-
-proof fn disputes_of_item(a: [Size?], b: [Size?], item: Int, p: Size, q: Size, end: Int) {
-  require is_shared(a, b, item), a[item] == p, b[item] == q, end >= 0
-  decreases end
-  claim range_list(0, end).count(j => is_disputed(a, b, item, j))
-    == range_list(0, end).count(j => is_shared(a, b, j) and a[j] == p)
-      + range_list(0, end).count(j => is_shared(a, b, j) and b[j] == q)
-      - 2 * range_list(0, end).count(j => is_shared(a, b, j) and a[j] == p and b[j] == q)
-
-  if end > 0 { disputes_of_item(a, b, item, p, q, end - 1) }
+  if others.size > 0 {
+    disputes_of_item(a, b, item, p, q, others[..others.size - 1])
+  }
 }

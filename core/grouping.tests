@@ -1,19 +1,22 @@
+fn disputes(a: [Size?], b: [Size?]) -> Int {
+  disagreements(a, b, List<Size>.filled_by(a.size, item => item))
+}
+
 test "a pair is disputed when just one grouping puts it together" {
-  expect disagreements([0, 0, 1, 1], [7, 7, 3, 3]) == 0
-  expect disagreements([0, 0, 1, 1], [0, 0, 0, 1]) == 3
-  expect disagreements([0, 0, 0, 0], [0, 1, 2, 3]) == 6
-  expect disagreements([], []) == 0
+  expect disputes([0, 0, 1, 1], [7, 7, 3, 3]) == 0
+  expect disputes([0, 0, 1, 1], [0, 0, 0, 1]) == 3
+  expect disputes([0, 0, 0, 0], [0, 1, 2, 3]) == 6
+  expect disputes([], []) == 0
 }
 
 test "omitted items are in no dispute, and don't form a pile" {
-  expect disagreements([0, 0, none], [0, 0, 0]) == 0
-  expect disagreements([none, none, 0], [0, 1, 2]) == 0
-  expect disagreements([0, 0, 0, none], [none, 0, 1, 1]) == 1
+  expect disputes([0, 0, none], [0, 0, 0]) == 0
+  expect disputes([none, none, 0], [0, 1, 2]) == 0
+  expect disputes([0, 0, 0, none], [none, 0, 1, 1]) == 1
 }
 
-test "each sorting adds its own disagreements" {
-  sortings: List<Grouping> = [[0, 0, 1], [0, 0, 1], [0, 1, none]]
-  expect total_disagreements(sortings, [0, 0, 0]) == 5
+test "only the pairs among the given items are counted" {
+  expect disagreements([0, 0, 0, 0], [0, 1, 2, 3], [0, 2, 3]) == 3
 }
 
 test "a grouping can be completed, listed and renumbered" {

@@ -4,20 +4,20 @@
 // assignment problem. Matching the largest overlaps first would overcount. The graph package's
 // solver wants a table of every two piles, and most of those share nothing.
 
-import ./grouping { pile_count }
-
-// The fewest of the items that both include that have to move, to turn one grouping into the other.
-pub fn between(a: [Size?], b: [Size?]) -> Int {
-  var overlaps = List.filled(pile_count(a), Map<Size, Int>()), shared = 0
-  for item, place in a {
-    if place is some(pile_a) and b[item] is some(pile_b) {
+// The fewest of some items that have to move, to turn one grouping into the other. Those that
+// either omits don't count.
+pub fn between(a: [Size?], b: [Size?], among: [Size]) -> Int {
+  var overlaps = List<Map<Size, Int>>(), shared = 0, first_spare = 0
+  for item in among {
+    if a[item] is some(pile_a) and b[item] is some(pile_b) {
+      while overlaps.size <= pile_a { overlaps.push(Map()) }
       overlaps[pile_a].increment(pile_b)
+      first_spare = max(first_spare, pile_b + 1)
       shared += 1
     }
   }
 
   // Each of a's piles has a spare partner, which stands for leaving it unmatched.
-  first_spare = pile_count(b)
   for pile in 0..overlaps.size {
     if not overlaps[pile].is_empty() { overlaps[pile][first_spare + pile] = 0 }
   }

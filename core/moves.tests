@@ -1,14 +1,22 @@
 import random
 
+fn all_moves(a: [Size?], b: [Size?]) -> Int {
+  between(a, b, List<Size>.filled_by(a.size, item => item))
+}
+
 test "moves are counted over the items that both groupings include" {
-  expect between([0, 0, 1, 1], [5, 5, 2, 2]) == 0
-  expect between([0, 0, 0, 1, 1], [0, 0, 1, 1, 1]) == 1
-  expect between([0, 0, 0, 0, 0], [0, 0, 0, 1, 1]) == 2
-  expect between([0, 0, 0, 0, none], [0, 0, 0, 1, 1]) == 1
+  expect all_moves([0, 0, 1, 1], [5, 5, 2, 2]) == 0
+  expect all_moves([0, 0, 0, 1, 1], [0, 0, 1, 1, 1]) == 1
+  expect all_moves([0, 0, 0, 0, 0], [0, 0, 0, 1, 1]) == 2
+  expect all_moves([0, 0, 0, 0, none], [0, 0, 0, 1, 1]) == 1
+}
+
+test "and only among the given items" {
+  expect between([0, 0, 0, 0, 0], [0, 0, 0, 1, 1], [0, 1, 3]) == 1
 }
 
 test "the largest overlap isn't always the one to keep" {
-  expect between([0, 0, 0, 0, 0, 1, 1], [0, 0, 0, 1, 1, 0, 0]) == 3
+  expect all_moves([0, 0, 0, 0, 0, 1, 1], [0, 0, 0, 1, 1, 0, 0]) == 3
 }
 
 const pile_limit = 5
@@ -30,7 +38,7 @@ fn most_staying(places: [(Pile?, Pile?)], partners: [Int]) -> Int {
 
 test "no way of matching the piles takes fewer moves" (places: [(Pile?, Pile?); 24]) {
   shared = places.count(place => place.0 is not none and place.1 is not none)
-  expect between(places.map(place => place.0), places.map(place => place.1))
+  expect all_moves(places.map(place => place.0), places.map(place => place.1))
     == shared - most_staying(places, [])
 }
 
@@ -41,5 +49,5 @@ test "25,000 small piles are matched with unrelated ones" {
   rng.shuffle(edit shuffled)
 
   // Piles of one size can all be matched, and only a few of these share a second item.
-  expect 74_950 <= between(ordered, shuffled) <= 75_000
+  expect 74_950 <= all_moves(ordered, shuffled) <= 75_000
 }

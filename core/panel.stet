@@ -1,6 +1,6 @@
 // The sortings, looked up by item. Work on an item then costs nothing for those that omitted it.
 
-import ./grouping { Grouping }
+import ./hand { Hand }
 import ./tally { Tally }
 
 // Where a sorting put an item. Piles are numbered across all of the sortings. These are a large
@@ -16,29 +16,33 @@ pub type Panel {
   starts: List<Size>,  // Where each item's votes start, and then where the last item's end.
 }
 
-pub fn Panel.new(sortings: [Grouping], item_count: Size) -> Panel {
-  counts = List.filled_by(item_count, item => sortings.count(sorting => sorting[item] is not none))
+pub fn Panel.new(hands: [Hand], item_count: Size) -> Panel {
+  var counts = List<Size>.filled(item_count, 0)
+  for hand in hands {
+    for item in hand.items { counts[item] += 1 }
+  }
+
   var starts: List<Size> = [0]
   for item, count in counts { starts.push(starts[item] + count) }
 
   var votes = List.filled(starts[item_count], Vote { sorting: 0, pile: 0 })
   var next = copy starts, pile_count = 0
-  for s, sorting in sortings {
+  for s, hand in hands {
     first_pile = pile_count
-    for item, place in sorting {
-      pile = first_pile + (place else continue)
+    for item in hand.items {
+      pile = first_pile + (hand.places[item] else panic("a hand lists only what it placed"))
       votes[next[item]] = Vote { sorting: u32(s), pile: u32(pile) }
       next[item] += 1
       pile_count = max(pile_count, pile + 1)
     }
   }
 
-  fewest_votes = counts.filter(count => count > 0).min() else sortings.size
+  fewest_votes = counts.filter(count => count > 0).min() else hands.size
   Panel {
     item_count,
-    sorting_count: sortings.size,
+    sorting_count: hands.size,
     pile_count,
-    most_omitted: sortings.size - fewest_votes,
+    most_omitted: hands.size - fewest_votes,
     votes,
     starts,
   }

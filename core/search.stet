@@ -6,7 +6,8 @@
 
 import ./board { Board }
 import ./descent
-import ./grouping { Grouping, completed, is_complete, total_disagreements, total_disputed }
+import ./grouping { Grouping, completed, is_complete, total_disputed }
+import ./hand { Hand, sortings_of, total_disagreements }
 import ./panel { Panel }
 import ./shaking
 
@@ -21,7 +22,9 @@ pub spec fn Candidate.is_scored(self, sortings: [Grouping]) -> Bool {
   is_complete(@grouping) and @disagreements == total_disputed(sortings, @grouping)
 }
 
-pub fn best_grouping(sortings: [Grouping], item_count: Size) -> Candidate {
+pub fn best_grouping(hands: [Hand], item_count: Size) -> Candidate {
+  spec sortings = sortings_of(hands)
+
   claim result.is_scored(sortings)
   claim if every sorting in sortings { sorting.size == item_count } {
     result.grouping.size == item_count
@@ -31,18 +34,18 @@ pub fn best_grouping(sortings: [Grouping], item_count: Size) -> Candidate {
     if is_complete(sorting) { result.disagreements <= total_disputed(sortings, sorting) }
   }
 
-  panel = Panel(sortings, item_count)
-  ranking = ranked(panel, sortings)
-  found = scored(sortings, explore(panel, ranking.map(s => sortings[s][..])))
+  panel = Panel(hands, item_count)
+  ranking = ranked(panel, hands)
+  found = scored(hands, explore(panel, ranking.map(s => hands[s].places[..])))
 
   // The best sorting competes as it stands. So does each complete one, so that the claims don't
   // depend on the ranking or the search. The search wins a tie, since only its answer is sure to be
   // settled.
   leader = ranking.first() else return found
-  var best = scored(sortings, sortings[leader])
-  for sorting in sortings {
-    if sorting.has(none) { continue }
-    rival = scored(sortings, sorting)
+  var best = scored(hands, hands[leader].places)
+  for hand in hands {
+    if hand.places.has(none) { continue }
+    rival = scored(hands, hand.places)
     if rival.disagreements < best.disagreements { best = rival }
   }
 
@@ -51,35 +54,35 @@ pub fn best_grouping(sortings: [Grouping], item_count: Size) -> Candidate {
 
 // Orders the sortings by their disagreements with them all, if each item that they omitted is left
 // alone. Scoring each one would visit every other, however little the two share.
-fn ranked(panel: Panel, sortings: [Grouping]) -> List<Size> {
-  margins = sortings.map(sorting => panel.inside(grouping.piles(sorting)).margin(half))
-  List<Size>.filled_by(sortings.size, s => s).sorted_by(s => -margins[s])
+fn ranked(panel: Panel, hands: [Hand]) -> List<Size> {
+  margins = hands.map(hand => panel.inside(grouping.piles(hand.places)).margin(half))
+  List<Size>.filled_by(hands.size, s => s).sorted_by(s => -margins[s])
 }
 
 // A quick guess at the best grouping, which promises nothing.
-pub fn rough_grouping(sortings: [Grouping], item_count: Size) -> Grouping {
-  panel = Panel(sortings, item_count)
+pub fn rough_grouping(hands: [Hand], item_count: Size) -> Grouping {
+  panel = Panel(hands, item_count)
   var board = Board(panel)
   descent.settle(edit board, half)
   board.group_of
 }
 
 // Adds the items that a view omits, each where all of the sortings say that it fits best.
-pub fn filled_in(sortings: [Grouping], view: [Size?]) -> Grouping {
-  panel = Panel(sortings, view.size)
+pub fn filled_in(hands: [Hand], view: [Size?]) -> Grouping {
+  panel = Panel(hands, view.size)
   var board = Board.arranged(panel, view)
   omitted = List<Size>.filled_by(view.size, item => item).filter(item => view[item] is none)
   descent.settle_items(edit board, omitted, half)
   board.group_of
 }
 
-fn scored(sortings: [Grouping], proposal: [Size?]) -> Candidate {
-  claim result.is_scored(sortings)
+fn scored(hands: [Hand], proposal: [Size?]) -> Candidate {
+  claim result.is_scored(sortings_of(hands))
   claim result.grouping.size == proposal.size
   claim if is_complete(proposal) { result.grouping == proposal }
 
   whole = completed(proposal)
-  Candidate { disagreements: total_disagreements(sortings, whole), grouping: whole }
+  Candidate { disagreements: total_disagreements(hands, whole), grouping: whole }
 }
 
 // Settles an empty board and each of the best few sortings, and then shakes the best outcome.

@@ -1,4 +1,5 @@
 import random
+import ./hand { hands_of }
 
 test "the consensus can be better than every sorting" {
   sortings: List<Grouping> = [
@@ -8,7 +9,7 @@ test "the consensus can be better than every sorting" {
     [0, 0, 0, 1, 0, 1],
     [0, 0, 0, 1, 1, 2],
   ]
-  best = best_grouping(sortings, 6)
+  best = best_grouping(hands_of(sortings), 6)
   expect grouping.piles(best.grouping) == [[0, 1, 2], [3, 4, 5]]
   expect best.disagreements == 22
 }
@@ -51,7 +52,7 @@ fn random_sortings(seed: Int, item_count: Size) -> List<Grouping> {
 
 test "small studies get the best grouping that there is" {
   sortings = random_sortings(each(0..500), 7)
-  expect best_grouping(sortings, 7).disagreements == fewest_possible(sortings, [])
+  expect best_grouping(hands_of(sortings), 7).disagreements == fewest_possible(sortings, [])
 }
 
 type Pile = Size where it < 3
@@ -61,6 +62,7 @@ test "sortings are ranked by their disagreements, and ties keep their order" (
 ) {
   sortings = rows.map(row => Grouping.filled_by(6, item => row[item]))
   everyone = List<Size>.filled_by(sortings.size, s => s)
-  expect ranked(Panel(sortings, 6), sortings)
-    == everyone.sorted_by(s => scored(sortings, sortings[s]).disagreements)
+  hands = hands_of(sortings)
+  expect ranked(Panel(hands, 6), hands)
+    == everyone.sorted_by(s => scored(hands, sortings[s]).disagreements)
 }

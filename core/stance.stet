@@ -1,6 +1,6 @@
 // Which side a sorter takes when a view differs from another grouping, and whether they take one.
 
-import ./grouping { Grouping }
+import ./hand { Hand }
 import ./moves
 
 // Where a sorting stands between a view and another grouping, on the items that it included.
@@ -11,13 +11,13 @@ pub type Stance {
   lead: Int,      // How many moves nearer it is to the view than to the other.
 }
 
-pub fn Stance.of(sorting: [Size?], view: [Size?], other: [Size?]) -> Stance {
-  distance = moves.between(sorting, view)
+pub fn Stance.of(hand: Hand, view: [Size?], other: [Size?]) -> Stance {
+  distance = hand.moves_to(view)
   Stance {
-    item_count: sorting.count(place => place is not none),
-    gap: gap_for(sorting, view, other),
+    item_count: hand.items.size,
+    gap: moves.between(view, other, hand.items),
     distance,
-    lead: moves.between(sorting, other) - distance,
+    lead: hand.moves_to(other) - distance,
   }
 }
 
@@ -32,17 +32,8 @@ pub fn Stance.leans_to_view(self) -> Bool {
 
 // The sorters who saw enough of how two groupings differ to take a side. The rest are bystanders,
 // who omitted the items in question. A higher bar would catch those who just omit a lot at random.
-pub fn with_a_say(sortings: [Grouping], view: [Size?], other: [Size?]) -> List<Size> {
-  gaps = sortings.map(sorting => gap_for(sorting, view, other))
+pub fn with_a_say(hands: [Hand], view: [Size?], other: [Size?]) -> List<Size> {
+  gaps = hands.map(hand => moves.between(view, other, hand.items))
   widest = gaps.max() else 0
-  List<Size>.filled_by(sortings.size, s => s).filter(s => 10 * gaps[s] > widest)
-}
-
-fn gap_for(sorting: [Size?], view: [Size?], other: [Size?]) -> Int {
-  moves.between(seen_by(sorting, view), other)
-}
-
-// Omits the items that this sorting did.
-pub fn seen_by(sorting: [Size?], view: [Size?]) -> Grouping {
-  Grouping.filled_by(view.size, item => if sorting[item] is none { none } else { view[item] })
+  List<Size>.filled_by(hands.size, s => s).filter(s => 10 * gaps[s] > widest)
 }
