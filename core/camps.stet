@@ -3,9 +3,9 @@
 // Among many careless sorters, a few always look alike by chance. So a camp has to make the
 // sortings shorter to describe, where each is described by the items that it moves from a view.
 
-import graph
+import ./allies
 import ./blocs { Bloc }
-import ./grouping { Grouping, disagreements, disputed_pairs, is_complete, total_disputed }
+import ./grouping { Grouping, disputed_pairs, is_complete, total_disputed }
 import ./hand { Hand, sortings_of }
 import ./search
 import ./stance { Stance, with_a_say }
@@ -28,6 +28,11 @@ pub fn find(hands: [Hand], consensus: [Size?], min_percent: Int) -> List<Camp> {
   min_size = max(2, (hands.size * min_percent).ceil_div(100))
   if 2 * min_size > hands.size { return [] }
 
+  // A view is costly to work out, and a crowd has hundreds of blocs that stand apart by chance. Its
+  // sorters' slips are seldom on the same items, so those blocs have too few who could be allies.
+  circles = allies.possible_alliances(hands, consensus)
+  if circles.largest_among(List<Size>.filled_by(hands.size, s => s)).size < min_size { return [] }
+
   // A large camp can pull the consensus away from a united majority. That mustn't make camps of the
   // majority's parts, so a camp has to differ from both.
   tree = blocs.tree(hands)
@@ -38,7 +43,8 @@ pub fn find(hands: [Hand], consensus: [Size?], min_percent: Int) -> List<Camp> {
   var found = List<Camp>(), taken = Set<Size>(), waiting: List<Size> = [tree.size - 1]
   while waiting.pop() is some(at) {
     rest = tree[at].members.filter(s => not taken.has(s))
-    if stands_apart(tree[at]) and camp_among(rest, hands, opposed, min_size) is some(camp) {
+    is_promising = stands_apart(tree[at]) and circles.largest_among(rest).size >= min_size
+    if is_promising and camp_among(rest, hands, opposed, min_size) is some(camp) {
       taken.extend(camp.members)
       found.push(camp)
       waiting.push(at)
@@ -137,33 +143,12 @@ fn rally(hands: [Hand], candidates: [Size], opposed: [Grouping], min_size: Int) 
       continue
     }
 
-    allies = largest_alliance(hands, members, view, opposed[0])
-    if allies.size >= members.size { return Camp { members, view } }
-    members = allies
+    allied = allies.alliances(hands, members, view, opposed[0]).largest_among(members)
+    if allied.size >= members.size { return Camp { members, view } }
+    members = allied
   }
 
   none
-}
-
-// A view takes in whatever only some members sorted, so each may hold it for a different reason.
-// Two are allies if both prefer it on the items that both sorted, and an alliance is a chain of
-// those.
-fn largest_alliance(hands: [Hand], members: [Size], view: [Size?], other: [Size?]) -> List<Size> {
-  var alliances = graph.UnionFind()
-  for at, a in members {
-    for b in members[..at] {
-      if alliances.find(a) == alliances.find(b) { continue }
-      shared = hands[a].shared_with(hands[b])
-      if [a, b].all(s => {
-        disagreements(hands[s].places, view, shared) < disagreements(hands[s].places, other, shared)
-      }) {
-        _ = alliances.union(a, b)
-      }
-    }
-  }
-
-  labels = alliances.labels(hands.size)
-  members.group_by(s => labels[s]).values().max_by(allies => allies.size) else []
 }
 
 fn prefers(hand: Hand, view: [Size?], opposed: [Grouping]) -> Bool {
