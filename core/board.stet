@@ -125,11 +125,14 @@ pub fn Board.links(edit self, block: [Size], percent: Int = 0, wide: Size = 64) 
   }
 
   for pile in skipped { @add_overlaps(pile, links) }
+  for edit link in links { link.tally.together = replace(edit @scratch[link.group], 0) }
+
+  // Even one member is compared this often, which rules out most links before they're counted.
+  fewest_compared = block.sum(item => @panel.fewest_compared(item))
+  links.retain(link => 100 * link.tally.together >= percent * fewest_compared)
   for edit link in links {
     included = @included[link.group * @panel.sorting_count..]
-    var compared = 0
-    for s in voters { compared += @block_included[s] * included[s] }
-    link.tally = Tally { together: replace(edit @scratch[link.group], 0), compared }
+    link.tally.compared = voters.sum(s => @block_included[s] * included[s])
   }
 
   for s in voters { @block_included[s] = 0 }
