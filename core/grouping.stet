@@ -100,12 +100,13 @@ pub spec fn disputed_among(a: [Size?], b: [Size?], among: [Size]) -> Int {
   disputed_among(a, b, earlier) + earlier.count(j => is_disputed(a, b, last, j))
 }
 
-// Counts the disputed pairs among some items in one pass, without visiting each pair.
+// Counts the disputed pairs among some items in one pass, without visiting each pair. It keeps a
+// count for each of a's pile numbers, so pass a sorting as `a`.
 pub fn disagreements(a: [Size?], b: [Size?], among: [Size]) -> Int {
   require a.size == b.size
   claim result == disputed_among(a, b, among)
 
-  var in_a = Map<Size, Int>(), in_b = Map<Size, Int>(), in_both = Map<(Size, Size), Int>()
+  var in_a = List<Int>(), in_b = Map<Size, Int>(), in_both = Map<(Size, Size), Int>()
   var total = 0
   for at, item in among {
     invariant total == disputed_among(a, b, among[..at])
@@ -127,9 +128,11 @@ pub fn disagreements(a: [Size?], b: [Size?], among: [Size]) -> Int {
     proof disputes_of_item(a, b, item, pile_a, pile_b, among[..at])
 
     // The item is in dispute with each earlier one that shares just one of its two piles.
-    total += count_in(edit in_a, pile_a)
+    in_a.grow_to(pile_a + 1, 0)
+    total += in_a[pile_a]
       + count_in(edit in_b, pile_b)
       - 2 * count_in(edit in_both, (pile_a, pile_b))
+    in_a[pile_a] += 1
   }
 
   total
