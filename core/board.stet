@@ -45,6 +45,7 @@ pub fn Board.new(panel: Panel) -> Board {
 // Makes a board whose groups are the piles of `start`, renumbered. What that omits stays off it.
 pub fn Board.arranged(panel: Panel, start: [Size?]) -> Board {
   from panel
+  require start.size == panel.item_count
 
   var board = Board(panel)
   for item, place in grouping.renumbered(start) {
@@ -139,7 +140,7 @@ pub fn Board.links(edit self, block: [Size], percent: Int = 0, wide: Size = 64) 
   links
 }
 
-// How many sortings included both an item and some member of another group that has members.
+// How many sortings included both an item and some member of a group that it's linked to.
 pub fn Board.witnesses(self, item: Size, group: Size) -> Int {
   included = @included[group * @panel.sorting_count..]
   @panel.votes_on(item).count(vote => included[vote.sorting] > 0)

@@ -180,6 +180,7 @@ fn rough_view_of(theirs: [Hand]) -> Grouping {
 
 // Omits the items that all of these sortings did.
 fn seen_part(view: [Size?], theirs: [Hand]) -> Grouping {
+  require theirs.all(hand => hand.places.size == view.size)
   claim if any sorting in sortings_of(theirs) { is_complete(sorting) } { result == view }
 
   var part = Grouping.filled(view.size, none)

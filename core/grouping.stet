@@ -6,7 +6,7 @@ import ./terms { are_together, times_listed }
 pub type Grouping = List<Size?>
 
 // One more than the highest pile number.
-pub fn pile_count(grouping: [Size?]) -> Size {
+fn pile_count(grouping: [Size?]) -> Size {
   var count = 0
   for place in grouping {
     if place is some(pile) { count = max(count, pile + 1) }

@@ -85,11 +85,9 @@ fn scored(hands: [Hand], proposal: [Size?]) -> Candidate {
   Candidate { disagreements: total_disagreements(hands, whole), grouping: whole }
 }
 
-// Settles an empty board and each of the best few sortings, and then shakes the best outcome.
+// Settles an empty board and each of the first few starts, and then shakes the best outcome.
 fn explore(panel: Panel, take starts: List<[Size?]>) -> Grouping {
-  claim if every start in old starts { start.size == panel.item_count } {
-    result.size == panel.item_count
-  }
+  claim result.size == panel.item_count
 
   var best = Board(panel)
   descent.settle(edit best, half)
