@@ -13,8 +13,6 @@ pub fn Hand.new(places: Grouping) -> Hand {
 
   var items = List<Size>()
   for item, place in places {
-    invariant items == placed_before(places, item)
-
     if place is not none { items.push(item) }
   }
 

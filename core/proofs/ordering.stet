@@ -100,8 +100,8 @@ proof fn reordered_piles<Item: Owned>(a: [List<Item>], b: [List<Item>]) {
     items_in(a).count_of(x) == items_in(b).count_of(x)
   } by {
     counted_by_pile(a, x)
-    counted_by_pile(b, x)
-    permutation_sum(a, b, pile => pile.count_of(x))
+    counted_by_pile(b, x)                            // Both counts are sums over the piles.
+    permutation_sum(a, b, pile => pile.count_of(x))  // Their order changes no sum.
   }
 }
 
