@@ -1,7 +1,7 @@
 // Times the package on studies of several sizes.
 
-import consensus
-import ../tests/planted { Plan }
+import consensus { Sorting }
+import ../tests/planted { Crowd, Plan }
 
 fn main() {
   plans = [
@@ -15,15 +15,20 @@ fn main() {
   ]
 
   for plan in plans {
-    sortings = plan.sortings()
-    start = Clock.monotonic()
-    found = consensus.combine(sortings)
-    elapsed = Clock.monotonic() - start
-    Console.print(
-      "{sortings.size} sortings of {plan.item_count} items, {plan.misplaced} misplaced: {elapsed}"
-    )
-    Console.print(
-      "  groups {found.groups.size}, wavering {found.wavering.size}, camps {found.camps.size}"
-    )
+    time("{plan.item_count} items, {plan.misplaced} misplaced", plan.sortings())
   }
+
+  for size in [1_000, 2_000] {
+    time("20 of {size} items", Crowd { item_count: size, sorter_count: size }.sortings())
+  }
+}
+
+fn time(items: Str, sortings: [Sorting<Int>]) {
+  start = Clock.monotonic()
+  found = consensus.combine(sortings)
+  elapsed = Clock.monotonic() - start
+  Console.print("{sortings.size} sortings of {items}: {elapsed}")
+  Console.print(
+    "  groups {found.groups.size}, wavering {found.wavering.size}, camps {found.camps.size}"
+  )
 }
