@@ -4,20 +4,26 @@
 None.
 
 ## Rules that must always hold
-1. Renaming piles, or giving the sortings, their piles or their items in another order, never changes my result, or whether it's refused.
+1. Renaming piles, or giving the sortings, their piles or their items in another order, never changes my result, or whether it's refused. Nor does the order of my demands, or of the items in one.
 2. An item that a sorter left out counts as neither agreement nor disagreement.
-3. When everyone sorted every item, the consensus disagrees with them no more than the best single sorting does.
+3. The groups disagree with the sortings no more than any complete sorting that obeys my demands. With no demands, that's any complete sorting.
 4. Every item that anyone sorted is in exactly one group, and is either in one core or wavering.
 5. An item is only called firm if the sorters really kept it with its core.
 6. Nobody is put in a camp whose view they don't share, and sorters who all agree have no camps.
 7. When everyone sorted every item, a second home is the other group with the highest share.
 8. A sorting that omitted an item, or all of a group, neither raises nor lowers that group's weight for the item.
+9. The groups obey every demand. Demands on sorted items are refused only if no grouping could obey them.
+10. A demand isn't a vote. Disagreements and all tallies count the sortings alone.
 
 ## Other rules
 - Items are compared exactly, so "Fig" and "fig" are two items.
 - Empty piles are ignored. A sorting of fewer than two items adds its item, but isn't counted as a sorter.
 - Of two groupings that are equally good, the search prefers the one that joins more. Other ties depend on the items' order, so renaming an item can change them. Sorters' names decide nothing.
-- Parts of a group that no sorter ever mixed are returned as separate groups.
+- Parts of a group that no sorter ever mixed are returned as separate groups, unless they're tied or the limit leaves no room. They're never one core.
+- Naming an item twice in a demand is the same as naming it once, and an empty tie is ignored.
+- If a refusal of demands could name several items, it names the first in the items' order. Of several pairs that are both tied and kept apart, it names the one whose later item comes first.
+- Cores, wavering items and homes follow the rules below for the groups that are returned. So an item that everyone left alone wavers if a demand puts it with others.
+- Camps are the usual ones, so in their rules below, the consensus is the usual groups. Rule 6 comes first, though: if the groups have no disagreements there are no camps, even if the usual search missed those groups and had some.
 - An item that's a group by itself is firm if it had a pile to itself `firm_percent` of the time, and doesn't drift, as the next rule defines that. One that was never compared wavers, and has no second home.
 - A group's one largest firm set is a core. Any other is a core unless it drifts as a whole, by being with some other group of at least its size more than 100 − `firm_percent` percent of the time.
 - Camps are sought by joining the most alike sorters first. The last two parts to be joined have to disagree with each other at most three quarters as often as with everyone else. Those that a camp leaves behind are tried again without it.
