@@ -140,6 +140,14 @@ pub fn Board.links(edit self, block: [Size], percent: Int = 0, wide: Size = 64) 
   links
 }
 
+// The link from a block that's off the board to a group that `links` didn't find, since the two
+// never shared a pile.
+pub fn Board.stranger_link(self, block: [Size], group: Size) -> Link {
+  included = @included[group * @panel.sorting_count..]
+  compared = block.sum(item => @panel.votes_on(item).sum(vote => Int(included[vote.sorting])))
+  Link { group, tally: Tally { compared } }
+}
+
 // How many sortings included both an item and some member of a group that it's linked to.
 pub fn Board.witnesses(self, item: Size, group: Size) -> Int {
   included = @included[group * @panel.sorting_count..]

@@ -43,6 +43,11 @@ test "the board's tallies match a count of every pair" (
 
     expect board.links(lifted).sorted_by(link => link.group)
       == expected.filter(link => link.tally.together > 0)
+    for link in expected {
+      if link.tally.together > 0 or board.is_vacant(link.group) { continue }
+      expect board.stranger_link(lifted, link.group) == link
+    }
+
     if not lifted.is_empty() { expect not model.has(board.vacant_group()) }
   }
 }

@@ -134,10 +134,9 @@ fn wavering(hands: [Hand], consensus: [Size?], firm: [Core<Size>]) -> List<Waver
     group = board.group_of[item] else panic("a consensus places every item")
     board.lift(item)
     links = board.links([item])
+    home = links.first_where(link => link.group == group) else board.stranger_link([item], group)
     board.place(item, group)
 
-    // Only an item that's alone has no link to its own group.
-    home = links.first_where(link => link.group == group) else Link { group, tally: Tally {} }
     others = links.filter(link => link.group != group)
     found.push(Wavering { item, home, second_home: heaviest(board, item, others) })
   }
