@@ -68,3 +68,22 @@ test "skipping wide piles loses no link that reaches the percentage, and changes
   expect kept.all(link => all.has(link))
   expect all.all(link => kept.has(link) or not link.tally.reaches(percent))
 }
+
+test "a bundle has the links of its members, whatever piles are skipped" (
+  rows: List<[Pile?; item_count]>,
+  groups: [Pile; 3],
+  percent: Percent,
+) {
+  sortings = rows.map(row => Grouping.filled_by(item_count, item => row[item]))
+  panel = Panel(hands_of(sortings), item_count)
+  bundled = panel.bundled([[0, 3], [1], [2, 4]])
+  var plain = Board.arranged(panel, [groups[0], groups[1], groups[2], groups[0], groups[2]])
+  var board = Board.arranged(bundled, [groups[0], groups[1], groups[2]])
+  expect board.inside == plain.inside
+
+  for item in [0, 3] { plain.lift(item) }
+  board.lift(0)
+  expected = plain.links([0, 3]).filter(link => link.tally.reaches(percent))
+  found = board.links([0], percent, wide: each(0, 64)).filter(link => link.tally.reaches(percent))
+  expect found.sorted_by(link => link.group) == expected.sorted_by(link => link.group)
+}
