@@ -5,18 +5,23 @@
 
 import ./grouping { Grouping }
 import ./panel { Panel }
+import ./rules { Rules }
 import ./tally { Tally }
 
 // The tally of every pair that has one of some items and one member of a group.
 pub data Link { group: Size, tally: Tally }
 
-// There's a group number for each item, though most of the groups are usually empty.
+// There's a group number for each item, though most of the groups are usually empty. Under a limit,
+// there are only as many as it allows.
 pub type Board {
   pub readonly panel: read Panel,
+  pub readonly rules: Rules,
   pub readonly group_of: Grouping,  // An item that's off the board has none.
   pub readonly inside: Tally,       // This covers every pair that shares a group.
   pub readonly sizes: List<Int>,
-  overlaps: List<Map<Size, Int>>,  // By pile and group, with no zeros.
+  pub readonly keepers: List<Size?>,  // By group, its one member that's kept apart.
+  is_apart: List<Bool>,               // By item.
+  overlaps: List<Map<Size, Int>>,     // By pile and group, with no zeros.
 
   // By group and then sorting, the members that the sorting included. It ends at the last group
   // that has been used.
@@ -27,27 +32,37 @@ pub type Board {
   block_included: List<Int>,  // By sorting, and all zeros between calls.
 }
 
-// Makes a board with all of its items off it.
-pub fn Board.new(panel: Panel) -> Board {
+// Makes a board with all of its items off it. To keep to ties, bundle them in the panel.
+pub fn Board.new(panel: Panel, take rules: Rules = Rules {}) -> Board {
+  require rules.ties.is_empty()
+
+  group_count = min(rules.max_groups else panel.item_count, panel.item_count)
+  var is_apart = List.filled(panel.item_count, false)
+  for item in rules.apart { is_apart[item] = true }
+
   Board {
     panel,
+    rules,
     group_of: List<Size?>.filled(panel.item_count, none),
     inside: Tally {},
-    sizes: List.filled(panel.item_count, 0),
+    sizes: List.filled(group_count, 0),
+    keepers: List<Size?>.filled(group_count, none),
+    is_apart,
     overlaps: List.filled(panel.pile_count, Map<Size, Int>()),
     included: [],
     vacancy: 0,
-    scratch: List.filled(panel.item_count, 0),
+    scratch: List.filled(group_count, 0),
     block_included: List.filled(panel.sorting_count, 0),
   }
 }
 
 // Makes a board whose groups are the piles of `start`, renumbered. What that omits stays off it.
-pub fn Board.arranged(panel: Panel, start: [Size?]) -> Board {
+// The piles have to obey the rules.
+pub fn Board.arranged(panel: Panel, start: [Size?], take rules: Rules = Rules {}) -> Board {
   from panel
   require start.size == panel.item_count
 
-  var board = Board(panel)
+  var board = Board(panel, rules)
   for item, place in grouping.renumbered(start) {
     if place is some(group) { board.place(item, group) }
   }
@@ -70,6 +85,7 @@ pub fn Board.place(edit self, item: Size, group: Size) {
 
   @sizes[group] += 1
   @group_of[item] = group
+  if @is_apart[item] { @keepers[group] = item }
 }
 
 // Takes an item off the board, if it's on it.
@@ -86,18 +102,24 @@ pub fn Board.lift(edit self, item: Size) {
   }
 
   @sizes[group] -= 1
+
+  // While items are put back one at a time, another may already have taken its place.
+  if @keepers[group] == item { @keepers[group] = none }
 }
+
+// Whether a block has an item that's kept apart, which bars it from each group that has a keeper.
+pub fn Board.keeps_apart(self, block: [Size]) -> Bool { block.any(item => @is_apart[item]) }
 
 pub fn Board.is_vacant(self, group: Size) -> Bool { @sizes[group] == 0 }
 
-// Finds an empty group. There's always one while an item is off the board.
-pub fn Board.vacant_group(edit self) -> Size {
+// Finds an empty group. While an item is off the board, only a limit can leave none.
+pub fn Board.vacant_group(edit self) -> Size? {
   for _ in 0..@sizes.size {
     if @is_vacant(@vacancy) { return @vacancy }
     @vacancy = (@vacancy + 1) % @sizes.size
   }
 
-  panic("a new group is only wanted for an item that's off the board")
+  none
 }
 
 // Links a block of items to each group that any of them ever shared a pile with. The link to a

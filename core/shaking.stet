@@ -15,11 +15,11 @@ const seed = 1
 // Never lowers the board's merit, but may leave it unsettled. Every item has to be on the board.
 pub fn shake(edit board: Board, percent: Int) {
   var rng = random.new(seed)
-  var effort = min(effort_per_item * board.group_of.size, max_effort)
+  var effort = min(effort_per_item * board.panel.weights.sum(), max_effort)
   while effort > 0 {
     region = pick_region(edit board, edit rng)
     rebuild(edit board, region, percent, edit rng)
-    effort -= region.size
+    effort -= board.panel.weight_of(region)
   }
 }
 
@@ -43,8 +43,11 @@ fn rebuild(edit board: Board, region: [Size], percent: Int, edit rng: random.Rng
 
   for item in region { board.lift(item) }
   for hand in region.chunks(region.size.ceil_div(1 + rng.below(3))) {
-    group = board.vacant_group()
-    for item in hand { board.place(item, group) }
+    // What the rules leave no place for stays off the board until it's settled.
+    group = board.vacant_group() else break
+    for item in hand {
+      if board.keepers[group] is none or not board.keeps_apart([item]) { board.place(item, group) }
+    }
   }
 
   descent.settle_items(edit board, region, percent)
