@@ -11,10 +11,10 @@ import ./hand { Hand, sortings_of, total_disagreements }
 import ./panel { Panel }
 import ./shaking
 
-const half = 50
+pub const half = 50
 
 // How many of the best sortings are used as starting points.
-const start_count = 4
+pub const start_count = 4
 
 pub data Candidate { grouping: Grouping, disagreements: Int }
 
@@ -54,7 +54,7 @@ pub fn best_grouping(hands: [Hand], item_count: Size) -> Candidate {
 
 // Orders the sortings by their disagreements with them all, if each item that they omitted is left
 // alone. Scoring each one would visit every other, however little the two share.
-fn ranked(panel: Panel, hands: [Hand]) -> List<Size> {
+pub fn ranked(panel: Panel, hands: [Hand]) -> List<Size> {
   margins = hands.map(hand => panel.inside(grouping.piles(hand.places)).margin(half))
   List<Size>.filled_by(hands.size, s => s).sorted_by(s => -margins[s])
 }
@@ -76,7 +76,7 @@ pub fn filled_in(hands: [Hand], view: [Size?]) -> Grouping {
   board.group_of
 }
 
-fn scored(hands: [Hand], proposal: [Size?]) -> Candidate {
+pub fn scored(hands: [Hand], proposal: [Size?]) -> Candidate {
   claim result.is_scored(sortings_of(hands))
   claim result.grouping.size == proposal.size
   claim if is_complete(proposal) { result.grouping == proposal }

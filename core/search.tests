@@ -42,7 +42,7 @@ fn fewest_possible(sortings: [Grouping], chosen: [Int]) -> Int {
 }
 
 // Random sortings have no structure to follow, which makes them the hardest to combine.
-fn random_sortings(seed: Int, item_count: Size) -> List<Grouping> {
+pub fn random_sortings(seed: Int, item_count: Size) -> List<Grouping> {
   var rng = random.new(seed)
   omitted = 0.2 * F64(rng.below(3))
   List.filled_by(2 + rng.below(12), _ => {

@@ -1,0 +1,82 @@
+// Searches for the grouping that disagrees least with the sortings, among those that obey some
+// rules.
+
+import ./board { Board }
+import ./descent
+import ./grouping { Grouping }
+import ./hand { Hand }
+import ./panel { Panel }
+import ./rules { Rules }
+import ./search { Candidate, half, ranked, scored, start_count }
+import ./shaking
+
+// `usual` is the best grouping that was found without the rules. Some grouping has to obey them.
+pub fn best_grouping(hands: [Hand], rules: Rules, usual: Candidate) -> Candidate {
+  if rules.allow(usual.grouping) { return usual }
+
+  panel = Panel(hands, usual.grouping.size)
+  rival = best_sorting(hands, rules)
+  var starts: List<[Size?]> = [usual.grouping]
+  if rival is some(sorting) { starts.push(sorting.grouping) }
+  for s in ranked(panel, hands).first_items(start_count) { starts.push(hands[s].places) }
+
+  found = scored(hands, explore(panel, rules, rules.tied(panel.item_count), starts))
+  if not rules.allow(found.grouping) { panic("every step of the search keeps to the rules") }
+
+  // As in the usual search, the best sorting competes as it stands, and the search wins a tie.
+  if rival is some(sorting) and sorting.disagreements < found.disagreements {
+    sorting
+  } else {
+    found
+  }
+}
+
+// The best of the complete sortings that obey the rules.
+fn best_sorting(hands: [Hand], rules: Rules) -> Candidate? {
+  var best: Candidate? = none
+  for hand in hands {
+    if hand.places.has(none) or not rules.allow(hand.places) { continue }
+    rival = scored(hands, hand.places)
+    if best is some(leader) and leader.disagreements <= rival.disagreements { continue }
+    best = rival
+  }
+
+  best
+}
+
+// Settles each start, and then shakes the best outcome. Each pile of `bundling` moves as one, so
+// each tie has to be within a pile, and no pile can have two items that are kept apart.
+fn explore(panel: Panel, rules: Rules, bundling: [Size?], starts: [[Size?]]) -> Grouping {
+  bundles = grouping.piles(bundling)
+  bundle_of = grouping.renumbered(bundling).map(place => place else panic("each item is bundled"))
+  bundled = panel.bundled(bundles)
+  apart = rules.apart.map(item => bundle_of[item]).sorted()
+
+  var best: Board? = none
+  for start in starts {
+    var board = Board(bundled, Rules { max_groups: rules.max_groups, apart })
+    pack(edit board, bundles.map(members => start[members[0]]))
+    descent.settle(edit board, half)
+    if best is some(leader) and leader.inside.merit(half) >= board.inside.merit(half) { continue }
+    best = board
+  }
+
+  var board = best else panic("there's a start")
+  shaking.shake(edit board, half)
+  descent.settle(edit board, half)
+  bundle_of.map(bundle => board.group_of[bundle])
+}
+
+// Puts each pile of a start where it fits best, so that the start needn't obey the rules. The
+// largest go first, since they cost most to join. Of a pile's items that are kept apart, only the
+// first goes.
+fn pack(edit board: Board, take start: Grouping) {
+  var kept_piles = Set<Size?>()
+  for item in board.rules.apart {
+    if not kept_piles.add(start[item]) { start[item] = none }
+  }
+
+  for pile in grouping.piles(start).sorted_by(pile => -board.panel.weight_of(pile)) {
+    _ = descent.rehome(edit board, pile, half)
+  }
+}
