@@ -7,11 +7,14 @@ pub module
 
 import ./core/board
 import ./core/camps
+import ./core/demands
 import ./core/firmness { is_at_home, times_firm, times_wavering }
+import ./core/fitting
 import ./core/grouping { Grouping, is_complete, total_disputed }
 import ./core/hand { Hand }
 import ./core/labels
 import ./core/naming { stands_for }
+import ./core/rules { Rules }
 import ./core/search
 import ./core/study { Study }
 import ./core/tally
@@ -19,6 +22,9 @@ import ./core/terms { are_valid, omits_nothing, times_listed, total_disputes, wa
 
 pub type Sorting<Item: Owned> = study.Sorting<Item>
 pub type Problem = study.Problem
+pub type Demands<Item: Owned> = demands.Demands<Item>
+pub type GroupLimit = rules.GroupLimit
+pub type Conflict = demands.Conflict
 pub type Tally = tally.Tally
 pub type Core<Item: Owned> = firmness.Core<Item>
 pub type Wavering<Item: Owned> = firmness.Wavering<Item>
@@ -48,6 +54,9 @@ pub type Consensus<Item: Owned> {
   // Each sorting adds one for each pair that it included and didn't treat as `groups` does.
   pub readonly disagreements: Int,
 
+  // What `disagreements` is for the same call without any demands.
+  pub readonly usual_disagreements: Int,
+
   // Each item is either in one core or wavering. A group usually has one core, but may have several
   // or none.
   pub readonly cores: List<Core<Item>>,
@@ -58,10 +67,10 @@ pub type Consensus<Item: Owned> {
 
   evidence: Study<Item>,
 }
-  // No complete sorting disagrees with the sortings less than the consensus does.
+  // No complete sorting disagrees with the sortings less than the usual groups do.
   claim every sorting in @evidence.sortings {
     if is_complete(sorting) {
-      @disagreements <= total_disputed(@evidence.sortings, sorting)
+      @usual_disagreements <= total_disputed(@evidence.sortings, sorting)
     }
   }
 
@@ -127,10 +136,28 @@ pub fn combine<Item: Owned + Copy + Ordered + Key + Shown>(
 
   evidence = study.of(sortings)
   proof study.complete_sortings_compete(sortings, evidence)
-  report(evidence, options)
+  report(evidence, Rules {}, options)
 }
 
-fn report<Item: Owned + Copy>(take evidence: Study<Item>, options: Options) -> Consensus<Item> {
+// Like `combine`, but searches only among the groupings that obey the demands. The camps are still
+// those that `combine` finds.
+//
+// It's a function of its own so that `combine`'s callers have no new failure to handle.
+pub fn combine_with<Item: Owned + Copy + Ordered + Key + Shown>(
+  sortings: [Sorting<Item>],
+  demanded: Demands<Item>,
+  options: Options = Options {},
+) -> Consensus<Item> fails Problem | Conflict {
+  evidence = study.of(sortings)
+  obeyed = demands.checked(demanded, evidence)
+  report(evidence, obeyed, options)
+}
+
+fn report<Item: Owned + Copy>(
+  take evidence: Study<Item>,
+  obeyed: Rules,
+  options: Options,
+) -> Consensus<Item> {
   claim every item: Item {
     times_listed(result.groups, item) == Int(evidence.items.has(item))
   }
@@ -151,13 +178,21 @@ fn report<Item: Owned + Copy>(take evidence: Study<Item>, options: Options) -> C
   }
 
   hands = evidence.sortings.map(sorting => Hand(sorting))
-  best = search.best_grouping(hands, evidence.items.size)
+  usual = search.best_grouping(hands, evidence.items.size)
+  best = fitting.best_grouping(hands, obeyed, usual)
   (cores, wavering) = firmness.divide(hands, best.grouping, evidence.items, options.firm_percent)
-  dissenters = camps.find(hands, best.grouping, options.min_camp_percent)
+
+  // Sorters who all agree have no camps, even if only the search with demands found that they do.
+  dissenters = if best.disagreements == 0 {
+    List<camps.Camp>()
+  } else {
+    camps.find(hands, usual.grouping, options.min_camp_percent)
+  }
 
   Consensus {
     groups: naming.piles(best.grouping, evidence.items),
     disagreements: best.disagreements,
+    usual_disagreements: usual.disagreements,
     cores,
     wavering,
     camps: dissenters.map(camp => {
