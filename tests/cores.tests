@@ -96,13 +96,18 @@ test "cores keep their rules in larger studies" (seed: Int, percent: FirmPercent
 
 fn check_cores(sortings: [Sorting<Int>], percent: FirmPercent) {
   found = combine(sortings, Options { firm_percent: percent })
+  expect found.groups.all(members => model.is_one_part(sortings, members))
+  check_cores_of(found, sortings, percent)
+}
+
+pub fn check_cores_of(found: Consensus<Int>, sortings: [Sorting<Int>], percent: FirmPercent) {
   drifters = found.wavering.map(each => each.item)
   expect (found.cores.flat_map(core => core.items) + drifters).sorted() == model.items_of(sortings)
   expect drifters.is_sorted() and found.cores.map(core => (core.group, core.items)).is_sorted()
 
   for core in found.cores {
     expect core.items.size >= 2 or core.items == found.groups[core.group]
-    expect core.items.is_sorted()
+    expect core.items.is_sorted() and model.is_one_part(sortings, core.items)
     for item in core.items {
       kept = model.tally(sortings, [item], core.items)
       expect found.groups[core.group].has(item)
@@ -124,7 +129,7 @@ fn check_cores(sortings: [Sorting<Int>], percent: FirmPercent) {
       expect drifters.has(item)
         == (not is_apart or drifts(sortings, members, found.groups, percent))
     } else if members.all(item => reaches(model.tally(sortings, [item], members), 100)) {
-      expect found.cores.any(core => core.items == members)
+      expect found.cores.any(core => core.items == members) == model.is_one_part(sortings, members)
     }
   }
 }

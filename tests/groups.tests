@@ -1,4 +1,4 @@
-import consensus { Sorting, Tally, combine }
+import consensus { Consensus, Sorting, Tally, combine }
 import random
 import ./model { CompleteRow, Row, piles, sortings_of, study }
 import ./planted { Plan }
@@ -40,15 +40,16 @@ test "items with the same label share a pile" {
 }
 
 test "every item is in one group, and the counts are the model's" (rows: List<Row>) {
-  check_groups(sortings_of(rows))
+  sortings = sortings_of(rows)
+  check_groups(sortings, combine(sortings))
 }
 
 test "groups and counts are right in larger studies" (seed: Int) {
-  check_groups(varied_study(seed))
+  sortings = varied_study(seed)
+  check_groups(sortings, combine(sortings))
 }
 
-fn check_groups(sortings: [Sorting<Int>]) {
-  found = combine(sortings)
+pub fn check_groups(sortings: [Sorting<Int>], found: Consensus<Int>) {
   items = model.items_of(sortings)
   expect found.groups.flatten().sorted() == items
   expect found.groups.is_sorted()
@@ -86,16 +87,7 @@ test "moving one item or merging two groups wouldn't help" (rows: List<Row>) {
 
 test "every group is held together by pairs that someone put together" (rows: List<Row>) {
   sortings = sortings_of(rows)
-  for group in combine(sortings).groups {
-    var reached: List<Int> = [group[0]]
-    for _ in group {
-      reached = group.filter(
-        item => reached.has(item) or model.tally(sortings, [item], reached).together > 0
-      )
-    }
-
-    expect reached == group
-  }
+  for group in combine(sortings).groups { expect model.is_one_part(sortings, group) }
 }
 
 test "pile names and order change nothing" (rows: List<Row>, seed: Int) {

@@ -68,7 +68,10 @@ test "and where each sorter sees only a few items" (seed: Int, percent: FirmPerc
 }
 
 fn check_homes(sortings: [Sorting<Int>], percent: FirmPercent) {
-  found = combine(sortings, Options { firm_percent: percent })
+  check_homes_of(combine(sortings, Options { firm_percent: percent }), sortings)
+}
+
+pub fn check_homes_of(found: Consensus<Int>, sortings: [Sorting<Int>]) {
   for drifter in found.wavering {
     expect found.groups[drifter.home.group].has(drifter.item)
     expect drifter.home.tally

@@ -1,7 +1,7 @@
 // Inputs for the tests, and SPEC.md's terms worked out pair by pair, with none of the package's
 // code.
 
-import consensus { Sorting, Tally }
+import consensus { Demands, Sorting, Tally }
 
 // Writes sortings briefly. In "ab|c", a and b share a pile. The sorters are A, B, C and so on.
 pub fn study(rows: [Str]) -> List<Sorting<Text>> {
@@ -60,6 +60,38 @@ pub fn tally(sortings: [Sorting<Int>], these: [Int], those: [Int]) -> Tally {
   }
 
   total
+}
+
+// Whether some items are all held together, by ties and by pairs that someone put together.
+pub fn is_one_part(sortings: [Sorting<Int>], items: [Int], ties: [List<Int>] = []) -> Bool {
+  links = sortings.flat_map(sorting => sorting.piles) + ties
+  var reached: List<Int> = [items[0]]
+  for _ in items {
+    touched = links.filter(link => link.any(item => reached.has(item))).flatten()
+    reached = items.filter(item => reached.has(item) or touched.has(item))
+  }
+
+  reached == items
+}
+
+// The groups have to have every item that's named.
+pub fn obeys(groups: [List<Int>], demands: Demands<Int>) -> Bool {
+  groups.count(group => not group.is_empty()) <= (demands.max_groups else groups.size)
+    and demands.ties.all(tie => tie.all(a => tie.all(b => are_together(groups, a, b) == true)))
+    and demands.apart.all(a => demands.apart.all(b => are_together(groups, a, b) == (a == b)))
+}
+
+// Every way to put some items in groups.
+pub fn all_groupings(items: [Int]) -> List<List<List<Int>>> {
+  item = items.last() else return [[]]
+  all_groupings(items[..items.size - 1]).flat_map(groups => {
+    List.filled_by(groups.size + 1, target => {
+      var longer = copy groups
+      longer.grow_to(target + 1, [])
+      longer[target].push(item)
+      longer
+    })
+  })
 }
 
 // How many sortings included both an item and at least one member of a group.
