@@ -22,9 +22,14 @@ pub fn settle(edit board: Board, percent: Int) {
   }
 }
 
-// Moves these items one at a time, until each is in its best group.
-pub fn settle_items(edit board: Board, items: [Size], percent: Int) {
-  loop {
+// Moves these items one at a time, until each is in its best group or the passes run out.
+pub fn settle_items(
+  edit board: Board,
+  items: [Size],
+  percent: Int,
+  max_passes: Int = Int.max_value(),
+) {
+  for _ in 0..max_passes {
     var has_moved = false
     for item in items {
       if rehome(edit board, [item], percent) { has_moved = true }

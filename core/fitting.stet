@@ -10,6 +10,9 @@ import ./rules { Rules }
 import ./search { Candidate, half, ranked, scored, start_count }
 import ./shaking
 
+// How many times the search goes from single items to larger parts and back.
+const round_count = 2
+
 // `usual` is the best grouping that was found without the rules. Some grouping has to obey them.
 pub fn best_grouping(hands: [Hand], rules: Rules, usual: Candidate) -> Candidate {
   if rules.allow(usual.grouping) { return usual }
@@ -20,7 +23,7 @@ pub fn best_grouping(hands: [Hand], rules: Rules, usual: Candidate) -> Candidate
   if rival is some(sorting) { starts.push(sorting.grouping) }
   for s in ranked(panel, hands).first_items(start_count) { starts.push(hands[s].places) }
 
-  found = scored(hands, explore(panel, rules, rules.tied(panel.item_count), starts))
+  found = scored(hands, explore_in_rounds(panel, rules, usual.grouping, starts))
   if not rules.allow(found.grouping) { panic("every step of the search keeps to the rules") }
 
   // As in the usual search, the best sorting competes as it stands, and the search wins a tie.
@@ -44,9 +47,36 @@ fn best_sorting(hands: [Hand], rules: Rules) -> Candidate? {
   best
 }
 
+// Moving single items can break a usual group up, but can't easily carry one to another group,
+// since its items hold each other in place. So each round also moves what's left of each one as a
+// whole.
+fn explore_in_rounds(panel: Panel, rules: Rules, usual: [Size?], starts: [[Size?]]) -> Grouping {
+  tied = rules.tied(panel.item_count)
+  var fitted = explore(panel, rules, tied, starts, 0)
+  for round in 1..=round_count {
+    coarse = explore(panel, rules, common_parts(fitted, usual, tied), [fitted], round)
+    fitted = explore(panel, rules, tied, [coarse], round)
+  }
+
+  fitted
+}
+
+// Puts items together if both groupings do. Tied items go by the first of them, so that they stay
+// together.
+fn common_parts(fitted: [Size?], usual: [Size?], tied: [Size?]) -> Grouping {
+  var parts = Map<(Size?, Size?), Size>()
+  tied.map(root => root.map(item => parts.get_or_insert((fitted[item], usual[item]), parts.size)))
+}
+
 // Settles each start, and then shakes the best outcome. Each pile of `bundling` moves as one, so
 // each tie has to be within a pile, and no pile can have two items that are kept apart.
-fn explore(panel: Panel, rules: Rules, bundling: [Size?], starts: [[Size?]]) -> Grouping {
+fn explore(
+  panel: Panel,
+  rules: Rules,
+  bundling: [Size?],
+  starts: [[Size?]],
+  seed: Int,
+) -> Grouping {
   bundles = grouping.piles(bundling)
   bundle_of = grouping.renumbered(bundling).map(place => place else panic("each item is bundled"))
   bundled = panel.bundled(bundles)
@@ -62,7 +92,7 @@ fn explore(panel: Panel, rules: Rules, bundling: [Size?], starts: [[Size?]]) -> 
   }
 
   var board = best else panic("there's a start")
-  shaking.shake(edit board, half)
+  shaking.shake(edit board, half, seed)
   descent.settle(edit board, half)
   bundle_of.map(bundle => board.group_of[bundle])
 }

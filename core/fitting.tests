@@ -37,3 +37,20 @@ test "small studies get the best grouping that obeys" {
   expect rules.allow(found.grouping)
   expect found.disagreements == fewest_possible(hands, rules, [], 0)
 }
+
+// Each pile costs most to split, so the best groups are the most even ones that whole piles make.
+test "whole piles are exchanged between groups, to even them out" {
+  (sizes, limit, each_size) = each(
+    ([30, 30, 20, 20, 20].list(), 2, 60),
+    ([25, 25, 20, 20, 15, 15, 15].list(), 3, 45),
+    ([21, 21, 18, 18, 15, 15, 12, 12, 12].list(), 4, 36),
+  )
+
+  var sorting = Grouping()
+  for pile, size in sizes { sorting.grow_by(size, pile) }
+  sortings: List<Grouping> = [sorting]
+  hands = hands_of(sortings)
+  found = best_grouping(hands, Rules { max_groups: limit }, scored(hands, sorting))
+  expect grouping.piles(found.grouping).all(group => group.size == each_size)
+  expect found.disagreements == (limit * each_size.pow(2) - sizes.sum(size => size * size)) / 2
+}

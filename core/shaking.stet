@@ -9,11 +9,13 @@ import ./descent
 const effort_per_item = 50
 const max_effort = 5_000
 
-// The seed is fixed, so the same board is always shaken in the same way.
-const seed = 1
+// Under a limit, each move has to wait for another to make room, so a large region can take
+// hundreds of passes to settle. One that needs more than this seldom ends up better than it was.
+const max_limited_passes = 10
 
 // Never lowers the board's merit, but may leave it unsettled. Every item has to be on the board.
-pub fn shake(edit board: Board, percent: Int) {
+// The same board and seed are always shaken in the same way.
+pub fn shake(edit board: Board, percent: Int, seed: Int = 1) {
   var rng = random.new(seed)
   var effort = min(effort_per_item * board.panel.weights.sum(), max_effort)
   while effort > 0 {
@@ -23,13 +25,20 @@ pub fn shake(edit board: Board, percent: Int) {
   }
 }
 
-// Returns the members of a random item's group and of a group that it's linked to, shuffled.
+// Returns the members of a random item's group and of a group that it's linked to, shuffled. Under
+// a limit, groups compete for room whether or not they're linked, so it adds any third one.
 fn pick_region(edit board: Board, edit rng: random.Rng) -> List<Size> {
   item: Size = rng.below(board.group_of.size)
   neighbor = rng.choice(board.links([item]))?.group
+  rival = if board.rules.max_groups is none {
+    none
+  } else {
+    board.group_of[rng.below(board.group_of.size)]
+  }
+
   var region = List<Size>()
   for other, group in board.group_of {
-    if group == board.group_of[item] or group == neighbor { region.push(other) }
+    if group == board.group_of[item] or group == neighbor or group == rival { region.push(other) }
   }
 
   rng.shuffle(edit region)
@@ -50,7 +59,8 @@ fn rebuild(edit board: Board, region: [Size], percent: Int, edit rng: random.Rng
     }
   }
 
-  descent.settle_items(edit board, region, percent)
+  max_passes = if board.rules.max_groups is none { Int.max_value() } else { max_limited_passes }
+  descent.settle_items(edit board, region, percent, max_passes)
   if board.inside.merit(percent) >= merit_before { return }
 
   for at, item in region {
