@@ -10,7 +10,7 @@ import ./core/camps
 import ./core/demands
 import ./core/firmness { is_at_home, times_firm, times_wavering }
 import ./core/fitting
-import ./core/grouping { Grouping, is_complete, total_disputed }
+import ./core/grouping { Grouping, first_items, is_complete, total_disputed }
 import ./core/hand { Hand }
 import ./core/labels
 import ./core/naming { stands_for }
@@ -18,7 +18,7 @@ import ./core/rules { Rules }
 import ./core/search
 import ./core/study { Study }
 import ./core/tally
-import ./core/terms { are_valid, omits_nothing, times_listed, total_disputes, was_sorted }
+import ./core/terms { are_valid, obeys, omits_nothing, times_listed, total_disputes, was_sorted }
 
 pub type Sorting<Item: Owned> = study.Sorting<Item>
 pub type Problem = study.Problem
@@ -148,8 +148,47 @@ pub fn combine_with<Item: Owned + Copy + Ordered + Key + Shown>(
   demanded: Demands<Item>,
   options: Options = Options {},
 ) -> Consensus<Item> fails Problem | Conflict {
+  // A fault in the sortings is reported first.
+  claim (fails Problem(_)) == not are_valid(sortings)
+
+  // The groups obey every demand.
+  claim if succeeds { obeys(result.groups, demanded) }
+
+  // No sorting that has every item and obeys the demands disagrees with the sortings less.
+  claim if succeeds {
+    every sorting in sortings {
+      if omits_nothing(sorting, sortings) and obeys(sorting.piles, demanded) {
+        total_disputes(sortings, result.groups) <= total_disputes(sortings, sorting.piles)
+      }
+    }
+  }
+
+  // The rest are the same as `combine`'s.
+  claim if succeeds {
+    every item: Item {
+      times_listed(result.groups, item) == Int(was_sorted(sortings, item))
+        and times_firm(result.cores, item) + times_wavering(result.wavering, item)
+          == Int(was_sorted(sortings, item))
+    }
+  }
+
+  claim if succeeds {
+    every group in result.groups { group.size > 0 }
+  }
+
+  claim if succeeds {
+    every core in result.cores { is_at_home(core, result.groups) }
+  }
+
+  claim if succeeds {
+    result.disagreements == total_disputes(sortings, result.groups)
+  }
+
+  claim if succeeds and result.disagreements == 0 { result.camps.is_empty() }
+
   evidence = study.of(sortings)
   obeyed = demands.checked(demanded, evidence)
+  proof study.complete_sortings_compete(sortings, evidence)
   report(evidence, obeyed, options)
 }
 
@@ -175,6 +214,14 @@ fn report<Item: Owned + Copy>(
     is_complete(places)
       and stands_for(places, result.groups, evidence.items)
       and result.disagreements == total_disputed(evidence.sortings, places)
+      and result.groups.size == first_items(places).size
+      and obeyed.are_obeyed(places)
+  }
+
+  claim every sorting in evidence.sortings {
+    if is_complete(sorting) and obeyed.are_obeyed(sorting) {
+      result.disagreements <= total_disputed(evidence.sortings, sorting)
+    }
   }
 
   hands = evidence.sortings.map(sorting => Hand(sorting))
@@ -183,10 +230,10 @@ fn report<Item: Owned + Copy>(
   (cores, wavering) = firmness.divide(hands, best.grouping, evidence.items, options.firm_percent)
 
   // Sorters who all agree have no camps, even if only the search with demands found that they do.
-  dissenters = if best.disagreements == 0 {
-    List<camps.Camp>()
-  } else {
+  dissenters = if best.disagreements > 0 {
     camps.find(hands, usual.grouping, options.min_camp_percent)
+  } else {
+    List<camps.Camp>()
   }
 
   Consensus {

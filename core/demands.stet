@@ -1,7 +1,12 @@
 // Checks the caller's demands, and numbers their items for the rest of the package.
 
-import ./rules { GroupLimit, Rules }
+import ./grouping { Grouping, first_items, is_complete, is_first, share_a_pile }
+import ./naming { stands_for }
+import ./rules { GroupLimit, Rules, first_sharing }
 import ./study { Study }
+import ./terms { are_together, obeys }
+
+part proofs/obeying
 
 pub data Demands<Item: Owned> {
   // The most groups that there may be.
@@ -35,6 +40,8 @@ pub fn checked<Item: Owned + Copy + Ordered + Shown>(
   demands: Demands<Item>,
   study: Study<Item>,
 ) -> Rules fails Conflict {
+  claim if succeeds { means_the_same(result, demands, study.items) }
+
   named = demands.ties.flatten() + demands.apart
   if named.filter(item => study.number_of(item) is none).min() is some(item) {
     fail :unsorted_item("{item}")
@@ -46,7 +53,7 @@ pub fn checked<Item: Owned + Copy + Ordered + Shown>(
     apart: numbers(demands.apart, study),
   }
 
-  if tied_and_apart(rules, study.items.size) is some((a, b)) {
+  if first_sharing(rules.apart, rules.tied(study.items.size)) is some((a, b)) {
     fail :tied_and_apart("{study.items[a]}", "{study.items[b]}")
   }
 
@@ -54,23 +61,34 @@ pub fn checked<Item: Owned + Copy + Ordered + Shown>(
     fail :too_many_apart(rules.apart.size, limit)
   }
 
+  proof same_rules(rules, demands, study.items)
   rules
+}
+
+// Whether a numbered grouping obeys the rules just when its groups obey the demands.
+pub spec fn means_the_same<Item: Owned>(
+  rules: Rules,
+  demands: Demands<Item>,
+  items: [Item],
+) -> Bool {
+  every places: Grouping {
+    every groups: List<List<Item>> {
+      if is_complete(places) and stands_for(places, groups, items) {
+        (if obeys(groups, demands) { rules.are_obeyed(places) })
+          and (if rules.are_obeyed(places) and groups.size == first_items(places).size {
+            obeys(groups, demands)
+          })
+      }
+    }
+  }
 }
 
 // The numbers of some sorted items, in order and once each.
 fn numbers<Item: Owned + Ordered>(items: [Item], study: Study<Item>) -> List<Size> {
+  claim are_numbers(result, items, study.items)
+
   var found = items.map(item => study.number_of(item) else panic("unsorted items were refused"))
   found.sort()
   found.dedup()
   found
-}
-
-fn tied_and_apart(rules: Rules, item_count: Size) -> (Size, Size)? {
-  tied = rules.tied(item_count)
-  var seen = Map<Size?, Size>()
-  for item in rules.apart {
-    if seen.put(tied[item], item) is some(earlier) { return (earlier, item) }
-  }
-
-  none
 }

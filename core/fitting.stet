@@ -3,8 +3,8 @@
 
 import ./board { Board }
 import ./descent
-import ./grouping { Grouping }
-import ./hand { Hand }
+import ./grouping { Grouping, is_complete, total_disputed }
+import ./hand { Hand, sortings_of }
 import ./panel { Panel }
 import ./rules { Rules }
 import ./search { Candidate, half, ranked, scored, start_count }
@@ -15,6 +15,21 @@ const round_count = 2
 
 // `usual` is the best grouping that was found without the rules. Some grouping has to obey them.
 pub fn best_grouping(hands: [Hand], rules: Rules, usual: Candidate) -> Candidate {
+  spec sortings = sortings_of(hands)
+
+  proved require usual.is_scored(sortings)
+  claim result.is_scored(sortings) and rules.are_obeyed(result.grouping)
+  claim if rules.are_obeyed(usual.grouping) { identical(result, usual) }
+  claim if every sorting in sortings { sorting.size == usual.grouping.size } {
+    result.grouping.size == usual.grouping.size
+  }
+
+  claim rules.are_obeyed(usual.grouping) or every sorting in sortings {
+    if is_complete(sorting) and rules.are_obeyed(sorting) {
+      result.disagreements <= total_disputed(sortings, sorting)
+    }
+  }
+
   if rules.allow(usual.grouping) { return usual }
 
   panel = Panel(hands, usual.grouping.size)
@@ -36,6 +51,18 @@ pub fn best_grouping(hands: [Hand], rules: Rules, usual: Candidate) -> Candidate
 
 // The best of the complete sortings that obey the rules.
 fn best_sorting(hands: [Hand], rules: Rules) -> Candidate? {
+  spec sortings = sortings_of(hands)
+
+  claim if result is some(best) {
+    best.is_scored(sortings) and rules.are_obeyed(best.grouping) and sortings.has(best.grouping)
+  }
+
+  claim every sorting in sortings {
+    if is_complete(sorting) and rules.are_obeyed(sorting) {
+      result is some(best) and best.disagreements <= total_disputed(sortings, sorting)
+    }
+  }
+
   var best: Candidate? = none
   for hand in hands {
     if hand.places.has(none) or not rules.allow(hand.places) { continue }
@@ -51,6 +78,8 @@ fn best_sorting(hands: [Hand], rules: Rules) -> Candidate? {
 // since its items hold each other in place. So each round also moves what's left of each one as a
 // whole.
 fn explore_in_rounds(panel: Panel, rules: Rules, usual: [Size?], starts: [[Size?]]) -> Grouping {
+  claim result.size == panel.item_count
+
   tied = rules.tied(panel.item_count)
   var fitted = explore(panel, rules, tied, starts, 0)
   for round in 1..=round_count {
@@ -77,6 +106,8 @@ fn explore(
   starts: [[Size?]],
   seed: Int,
 ) -> Grouping {
+  claim result.size == bundling.size
+
   bundles = grouping.piles(bundling)
   bundle_of = grouping.renumbered(bundling).map(place => place else panic("each item is bundled"))
   bundled = panel.bundled(bundles)

@@ -27,6 +27,15 @@ pub spec fn share_a_pile(grouping: [Size?], a: Int, b: Int) -> Bool {
   is_placed(grouping, a) and is_placed(grouping, b) and grouping[a] == grouping[b]
 }
 
+// The first item of each pile.
+pub spec fn first_items(grouping: [Size?]) -> [Int] {
+  range_list(0, grouping.size).filter(item => is_first(grouping, item))
+}
+
+pub spec fn is_first(grouping: [Size?], item: Int) -> Bool {
+  is_placed(grouping, item) and every earlier in 0..item { grouping[earlier] != grouping[item] }
+}
+
 // Gives each omitted item a pile of its own.
 pub fn completed(grouping: [Size?]) -> Grouping {
   claim result.size == grouping.size and is_complete(result)
@@ -38,6 +47,7 @@ pub fn completed(grouping: [Size?]) -> Grouping {
 
 // Lists each pile's items in order. The piles are in the order of their first items.
 pub fn piles(grouping: [Size?]) -> List<List<Size>> {
+  claim result.size == first_items(grouping).size
   claim every pile in result { pile.size > 0 and pile.all_distinct(item => item) }
   claim every item: Size { times_listed(result, item) == Int(is_placed(grouping, item)) }
   claim every a: Size {
@@ -46,6 +56,11 @@ pub fn piles(grouping: [Size?]) -> List<List<Size>> {
 
   var members = Map<Size, List<Size>>()
   for item, place in grouping {
+    invariant members.size == range_list(0, item).count(other => is_first(grouping, other))
+    invariant every pile: Size {
+      members.has(pile) == any other in 0..item { grouping[other] == pile }
+    }
+
     invariant every _, pile in members {
       pile.size > 0 and pile.all_distinct(other => other) and every other in pile { other < item }
     }

@@ -1,7 +1,7 @@
 // A caller's demands, in numbered items.
 
 import graph
-import ./grouping { Grouping }
+import ./grouping { Grouping, first_items, is_complete, share_a_pile }
 
 pub type GroupLimit = Int where it >= 1
 
@@ -12,11 +12,50 @@ pub data Rules {
   apart: List<Size> = [],
 }
 
+pub spec fn Rules.are_obeyed(self, places: [Size?]) -> Bool {
+  (if @max_groups is some(limit) { first_items(places).size <= limit } else { true })
+    and every tie in @ties {
+      every a in tie {
+        every b in tie { share_a_pile(places, a, b) }
+      }
+    }
+    and every i in 0..@apart.size {
+      every j in 0..i { not share_a_pile(places, @apart[i], @apart[j]) }
+    }
+}
+
 // Whether a grouping that has every item obeys the rules.
 pub fn Rules.allow(self, places: [Size?]) -> Bool {
+  claim if is_complete(places) { result == @are_obeyed(places) }
+
   if @max_groups is some(limit) and grouping.piles(places).size > limit { return false }
   @ties.all(tie => tie.all(item => places[item] == places[tie[0]]))
-    and Set.of(@apart.map(item => places[item])).size == @apart.size
+    and first_sharing(@apart, places) is none
+}
+
+// The first of some items to share a pile with an earlier one, and that one before it.
+pub fn first_sharing(items: [Size], places: [Size?]) -> (Size, Size)? {
+  claim if is_complete(places) {
+    (result is none) == every i in 0..items.size {
+      every j in 0..i { not share_a_pile(places, items[i], items[j]) }
+    }
+  }
+
+  var seen = Map<Size?, Size>()
+  for at, item in items {
+    invariant every j in 0..at { items[j] < places.size and seen.has(places[items[j]]) }
+    invariant every place, _ in seen {
+      any j in 0..at { places[items[j]] == place }
+    }
+
+    invariant every i in 0..at {
+      every j in 0..i { places[items[i]] != places[items[j]] }
+    }
+
+    if seen.put(places[item], item) is some(earlier) { return (earlier, item) }
+  }
+
+  none
 }
 
 // Puts two items together only if they're tied, directly or through others.

@@ -37,6 +37,8 @@ pub type Study<Item: Owned> {
 pub Study is Equal
 
 pub fn Study.number_of<Item: Owned + Ordered>(self, item: Item) -> Size? {
+  claim if result is some(number) { number < @items.size and @items[number] == item }
+
   number = @items.partition_point(other => other < item)
   if number < @items.size and @items[number] == item { number } else { none }
 }

@@ -1,6 +1,7 @@
 // SPEC.md's terms, in the caller's own items and piles. Only claims use these, and they call none
 // of the package's code.
 
+import ./demands { Demands }
 import ./study { Sorting }
 
 pub spec fn items_in<Item: Exact>(piles: [List<Item>]) -> [Item] { piles.flat_map(pile => pile) }
@@ -48,4 +49,21 @@ pub spec fn total_disputes<Item: Owned + Ordered>(
   groups: [List<Item>],
 ) -> Int {
   sortings.sum(sorting => disputes(sorting.piles, groups))
+}
+
+// Whether some groups are within the limit, keep each tie together and keep the other items apart.
+pub spec fn obeys<Item: Owned>(groups: [List<Item>], demands: Demands<Item>) -> Bool {
+  (if demands.max_groups is some(limit) {
+    groups.count(group => group.size > 0) <= limit
+  } else {
+    true
+  })
+    and every tie in demands.ties {
+      every a in tie {
+        every b in tie { are_together(groups, a, b) }
+      }
+    }
+    and every a in demands.apart {
+      every b in demands.apart { a == b or not are_together(groups, a, b) }
+    }
 }

@@ -58,6 +58,7 @@ pub proof fn complete_sortings_compete<Item: Owned + Copy + Ordered>(
     if study.items.size >= 2 and omits_nothing(sorting, sortings) {
       any places in study.sortings {
         is_complete(places)
+          and stands_for(places, sorting.piles, study.items)
           and total_disputed(study.sortings, places) == total_disputes(sortings, sorting.piles)
       }
     }

@@ -1,0 +1,139 @@
+// Proves that the numbered rules ask the same as the caller's demands.
+
+part of demands
+
+// Whether these are the positions in `items` of just the named ones, each of them once.
+spec fn are_numbers<Item: Exact>(numbers: [Size], named: [Item], items: [Item]) -> Bool {
+  numbers.all_distinct(number => number)
+    and every number in numbers { 0 <= number < items.size and named.has(items[number]) }
+    and every item in named {
+      any number in numbers { items[number] == item }
+    }
+}
+
+spec fn is_numbering<Item: Owned>(rules: Rules, demands: Demands<Item>, items: [Item]) -> Bool {
+  rules.max_groups == demands.max_groups
+    and rules.ties.size == demands.ties.size
+    and every t in 0..rules.ties.size { are_numbers(rules.ties[t], demands.ties[t], items) }
+    and are_numbers(rules.apart, demands.apart, items)
+}
+
+proof fn same_rules<Item: Owned>(rules: Rules, demands: Demands<Item>, items: [Item]) {
+  require items.all_distinct(item => item), is_numbering(rules, demands, items)
+  claim means_the_same(rules, demands, items)
+
+  prove every places: Grouping {
+    every groups: List<List<Item>> {
+      if is_complete(places) and stands_for(places, groups, items) {
+        (if obeys(groups, demands) { rules.are_obeyed(places) })
+          and (if rules.are_obeyed(places) and groups.size == first_items(places).size {
+            obeys(groups, demands)
+          })
+      }
+    }
+  } by {
+    same_verdict(rules, demands, places, groups, items)
+  }
+}
+
+proof fn same_verdict<Item: Owned>(
+  rules: Rules,
+  demands: Demands<Item>,
+  places: [Size?],
+  groups: [List<Item>],
+  items: [Item],
+) {
+  require items.all_distinct(item => item), is_numbering(rules, demands, items)
+  require stands_for(places, groups, items)
+  claim if obeys(groups, demands) { rules.are_obeyed(places) }
+  claim if rules.are_obeyed(places) and groups.size == first_items(places).size {
+    obeys(groups, demands)
+  }
+
+  no_more_piles(places, groups, items)
+  same_apart(rules.apart, demands.apart, places, groups, items)
+  prove every t in 0..rules.ties.size {
+    (every a in rules.ties[t] {
+      every b in rules.ties[t] { share_a_pile(places, a, b) }
+    })
+      == every a in demands.ties[t] {
+        every b in demands.ties[t] { are_together(groups, a, b) }
+      }
+  } by {
+    same_tie(rules.ties[t], demands.ties[t], places, groups, items)
+  }
+}
+
+proof fn same_tie<Item: Exact>(
+  numbers: [Size],
+  named: [Item],
+  places: [Size?],
+  groups: [List<Item>],
+  items: [Item],
+) {
+  require are_numbers(numbers, named, items), stands_for(places, groups, items)
+  claim (every a in numbers {
+    every b in numbers { share_a_pile(places, a, b) }
+  })
+    == every a in named {
+      every b in named { are_together(groups, a, b) }
+    }
+}
+
+proof fn same_apart<Item: Exact>(
+  numbers: [Size],
+  named: [Item],
+  places: [Size?],
+  groups: [List<Item>],
+  items: [Item],
+) {
+  require items.all_distinct(item => item)
+  require are_numbers(numbers, named, items), stands_for(places, groups, items)
+  claim (every i in 0..numbers.size {
+    every j in 0..i { not share_a_pile(places, numbers[i], numbers[j]) }
+  })
+    == every a in named {
+      every b in named { a == b or not are_together(groups, a, b) }
+    }
+}
+
+// The piles' first items are all in different groups.
+proof fn no_more_piles<Item: Exact>(places: [Size?], groups: [List<Item>], items: [Item]) {
+  require stands_for(places, groups, items)
+  claim first_items(places).size <= groups.count(group => group.size > 0)
+
+  firsts = first_items(places)
+  prove firsts.strictly_sorted((a, b) => a < b)
+  prove every first in firsts {
+    is_first(places, first) and share_a_pile(places, first, first)
+  }
+
+  prove every i in 0..firsts.size {
+    every j in 0..i { not share_a_pile(places, firsts[i], firsts[j]) }
+  }
+
+  a_group_each(firsts.map(first => items[first]), groups)
+}
+
+// Items that are all in different groups are no more than the groups.
+proof fn a_group_each<Item: Exact>(items: [Item], groups: [List<Item>]) {
+  require every item in items { are_together(groups, item, item) }
+  require every i in 0..items.size {
+    every j in 0..i { not are_together(groups, items[i], items[j]) }
+  }
+
+  claim items.size <= groups.count(group => group.size > 0)
+
+  filled = groups.filter(group => group.size > 0)
+  filter_is(groups, group => group.size > 0)
+  prove every item in items {
+    any group in filled { group.has(item) }
+  }
+
+  pigeonhole_in_range(
+    items,
+    item => filled.find_where(group => group.has(item)) else 0,
+    0,
+    filled.size,
+  )
+}
