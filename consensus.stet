@@ -228,13 +228,10 @@ fn report<Item: Owned + Copy>(
   usual = search.best_grouping(hands, evidence.items.size)
   best = fitting.best_grouping(hands, obeyed, usual)
   (cores, wavering) = firmness.divide(hands, best.grouping, evidence.items, options.firm_percent)
+  var dissenters = camps.find(hands, usual.grouping, options.min_camp_percent)
 
   // Sorters who all agree have no camps, even if only the search with demands found that they do.
-  dissenters = if best.disagreements > 0 {
-    camps.find(hands, usual.grouping, options.min_camp_percent)
-  } else {
-    List<camps.Camp>()
-  }
+  if best.disagreements <= 0 { dissenters.clear() }
 
   Consensus {
     groups: naming.piles(best.grouping, evidence.items),

@@ -1,14 +1,22 @@
 // Laws that compare two calls. This file is only here for its proofs.
 
-import ./consensus { Options, Sorting, combine, from_labels }
-import ./core/grouping { disputed_pairs, is_disputed }
+import ./consensus { Demands, Options, Sorting, combine, combine_with, from_labels }
+import ./core/demands { checked }
+import ./core/firmness
+import ./core/fitting
+import ./core/grouping { disputed_pairs, is_complete, is_disputed }
+import ./core/hand { Hand }
 import ./core/labels { is_relabeling }
+import ./core/naming { stands_for }
+import ./core/search
 import ./core/study { ascending, entry_of, in_order }
+import ./core/terms { obeys }
 
 // The order of the sortings never affects the result, or the problem that's reported.
 pub proof fn order_is_ignored<Item: Owned + Copy + Ordered + Key + Shown>(
   a: [Sorting<Item>],
   b: [Sorting<Item>],
+  demands: Demands<Item>,
   options: Options,
 ) {
   require is_permutation(a, b)
@@ -17,6 +25,13 @@ pub proof fn order_is_ignored<Item: Owned + Copy + Ordered + Key + Shown>(
   }
 
   claim if combine(a, options) fails problem { combine(b, options) fails problem }
+  claim if combine_with(a, demands, options) returns first {
+    combine_with(b, demands, options) returns second and identical(first, second)
+  }
+
+  claim if combine_with(a, demands, options) fails problem {
+    combine_with(b, demands, options) fails problem
+  }
 
   same_order(a, b)
 }
@@ -25,6 +40,7 @@ pub proof fn order_is_ignored<Item: Owned + Copy + Ordered + Key + Shown>(
 pub proof fn pile_order_is_ignored<Item: Owned + Copy + Ordered + Key + Shown>(
   a: [Sorting<Item>],
   b: [Sorting<Item>],
+  demands: Demands<Item>,
   options: Options,
 ) {
   require a.size == b.size
@@ -37,6 +53,13 @@ pub proof fn pile_order_is_ignored<Item: Owned + Copy + Ordered + Key + Shown>(
   }
 
   claim if combine(a, options) fails problem { combine(b, options) fails problem }
+  claim if combine_with(a, demands, options) returns first {
+    combine_with(b, demands, options) returns second and identical(first, second)
+  }
+
+  claim if combine_with(a, demands, options) fails problem {
+    combine_with(b, demands, options) fails problem
+  }
 
   prove every s in 0..a.size { identical(entry_of(a[s]), entry_of(b[s])) } by {
     same_entry(a[s], b[s])
@@ -47,6 +70,7 @@ pub proof fn pile_order_is_ignored<Item: Owned + Copy + Ordered + Key + Shown>(
 pub proof fn item_order_is_ignored<Item: Owned + Copy + Ordered + Key + Shown>(
   a: [Sorting<Item>],
   b: [Sorting<Item>],
+  demands: Demands<Item>,
   options: Options,
 ) {
   require a.size == b.size
@@ -59,6 +83,13 @@ pub proof fn item_order_is_ignored<Item: Owned + Copy + Ordered + Key + Shown>(
   }
 
   claim if combine(a, options) fails problem { combine(b, options) fails problem }
+  claim if combine_with(a, demands, options) returns first {
+    combine_with(b, demands, options) returns second and identical(first, second)
+  }
+
+  claim if combine_with(a, demands, options) fails problem {
+    combine_with(b, demands, options) fails problem
+  }
 
   prove every s in 0..a.size { identical(entry_of(a[s]), entry_of(b[s])) } by {
     same_entry_by_items(a[s], b[s])
@@ -67,6 +98,50 @@ pub proof fn item_order_is_ignored<Item: Owned + Copy + Ordered + Key + Shown>(
 
 spec fn has_same_piles<Item: Exact>(a: [List<Item>], b: [List<Item>]) -> Bool {
   a.size == b.size and every p in 0..a.size { is_permutation(a[p], b[p]) }
+}
+
+// Demands change neither the usual disagreements nor the camps, and change nothing at all if the
+// usual groups obey them.
+pub proof fn usual_result_is_kept<Item: Owned + Copy + Ordered + Key + Shown>(
+  sortings: [Sorting<Item>],
+  demands: Demands<Item>,
+  options: Options,
+) {
+  claim if combine(sortings, options) returns usual
+      and combine_with(sortings, demands, options) returns found {
+    found.usual_disagreements == usual.disagreements
+      and (found.disagreements <= 0 or identical(found.camps, usual.camps))
+      and (not obeys(usual.groups, demands) or identical(found, usual))
+  }
+
+  if combine(sortings, options) returns usual
+      and study.of(sortings) returns evidence
+      and checked(demands, evidence) returns rules {
+    hands = evidence.sortings.map(sorting => Hand(sorting))
+    best = search.best_grouping(hands, evidence.items.size)
+    prove is_complete(best.grouping) and stands_for(best.grouping, usual.groups, evidence.items)
+    prove if obeys(usual.groups, demands) { rules.are_obeyed(best.grouping) }
+    if obeys(usual.groups, demands) and combine_with(sortings, demands, options) returns found {
+      fitted = fitting.best_grouping(hands, rules, best)
+      prove identical(fitted, best)
+      parts = firmness.divide(hands, best.grouping, evidence.items, options.firm_percent)
+      prove identical(
+        firmness.divide(hands, fitted.grouping, evidence.items, options.firm_percent),
+        parts,
+      )
+      prove identical(usual.wavering, parts.1)
+      prove identical(found.wavering, parts.1)
+      prove identical(found.cores, usual.cores)
+      groups = naming.piles(best.grouping, evidence.items)
+      prove identical(naming.piles(fitted.grouping, evidence.items), groups)
+      prove identical(usual.groups, groups)
+      prove identical(found.groups, groups)
+      prove found.disagreements == usual.disagreements
+      prove found.usual_disagreements == usual.usual_disagreements
+      prove identical(found.camps, usual.camps)
+      prove identical(found, usual)
+    }
+  }
 }
 
 // Renaming the piles, even from Texts to numbers, gives the very same sorting.
@@ -82,9 +157,15 @@ pub proof fn labels_are_ignored<Item: Owned + Copy, A: Key + Copy, B: Key + Copy
 }
 
 // Generic code is only proved for the types that it's used with, so this uses Texts and Ints.
-pub fn both_kinds_of_item(texts: [Sorting<Text>], numbers: [Sorting<Int>], options: Options) {
-  all_laws(texts, options)
-  all_laws(numbers, options)
+pub fn both_kinds_of_item(
+  texts: [Sorting<Text>],
+  on_texts: Demands<Text>,
+  numbers: [Sorting<Int>],
+  on_numbers: Demands<Int>,
+  options: Options,
+) {
+  all_laws(texts, on_texts, options)
+  all_laws(numbers, on_numbers, options)
 }
 
 pub fn both_kinds_of_labeled_item(
@@ -106,15 +187,18 @@ fn label_law<Item: Owned + Copy>(named: [(Item, Text)], numbered: [(Item, Int)])
 
 fn all_laws<Item: Owned + Copy + Ordered + Key + Shown>(
   sortings: [Sorting<Item>],
+  demands: Demands<Item>,
   options: Options,
 ) {
   _ = combine(sortings, options)
+  _ = combine_with(sortings, demands, options)
 
   // These look unneeded, but without them the laws are only proved for Ints.
   proof {
-    order_is_ignored(sortings, sortings, options)
-    pile_order_is_ignored(sortings, sortings, options)
-    item_order_is_ignored(sortings, sortings, options)
+    order_is_ignored(sortings, sortings, demands, options)
+    pile_order_is_ignored(sortings, sortings, demands, options)
+    item_order_is_ignored(sortings, sortings, demands, options)
+    usual_result_is_kept(sortings, demands, options)
   }
 }
 
