@@ -18,7 +18,11 @@ import ./core/rules { Rules }
 import ./core/search
 import ./core/study { Study }
 import ./core/tally
-import ./core/terms { are_valid, obeys, omits_nothing, times_listed, total_disputes, was_sorted }
+import ./core/terms {
+  are_valid, is_grouping, is_named, obeys, omits_nothing, times_listed, total_disputes, was_sorted,
+}
+
+part core/proofs/reporting
 
 pub type Sorting<Item: Owned> = study.Sorting<Item>
 pub type Problem = study.Problem
@@ -150,6 +154,14 @@ pub fn combine_with<Item: Owned + Copy + Ordered + Key + Shown>(
 ) -> Consensus<Item> fails Problem | Conflict {
   // A fault in the sortings is reported first.
   claim (fails Problem(_)) == not are_valid(sortings)
+
+  // Demands on sorted items are refused only if no grouping could obey them.
+  claim if fails Conflict(_)
+      and every item: Item { was_sorted(sortings, item) or not is_named(demanded, item) } {
+    every groups: List<List<Item>> {
+      if is_grouping(groups, sortings) { not obeys(groups, demanded) }
+    }
+  }
 
   // The groups obey every demand.
   claim if succeeds { obeys(result.groups, demanded) }

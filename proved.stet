@@ -2,13 +2,8 @@
 
 import ./consensus { Demands, Options, Sorting, combine, combine_with, from_labels }
 import ./core/demands { checked }
-import ./core/firmness
-import ./core/fitting
-import ./core/grouping { disputed_pairs, is_complete, is_disputed }
-import ./core/hand { Hand }
+import ./core/grouping { disputed_pairs, is_disputed }
 import ./core/labels { is_relabeling }
-import ./core/naming { stands_for }
-import ./core/search
 import ./core/study { ascending, entry_of, in_order }
 import ./core/terms { obeys }
 
@@ -114,33 +109,8 @@ pub proof fn usual_result_is_kept<Item: Owned + Copy + Ordered + Key + Shown>(
       and (not obeys(usual.groups, demands) or identical(found, usual))
   }
 
-  if combine(sortings, options) returns usual
-      and study.of(sortings) returns evidence
-      and checked(demands, evidence) returns rules {
-    hands = evidence.sortings.map(sorting => Hand(sorting))
-    best = search.best_grouping(hands, evidence.items.size)
-    prove is_complete(best.grouping) and stands_for(best.grouping, usual.groups, evidence.items)
-    prove if obeys(usual.groups, demands) { rules.are_obeyed(best.grouping) }
-    if obeys(usual.groups, demands) and combine_with(sortings, demands, options) returns found {
-      fitted = fitting.best_grouping(hands, rules, best)
-      prove identical(fitted, best)
-      parts = firmness.divide(hands, best.grouping, evidence.items, options.firm_percent)
-      prove identical(
-        firmness.divide(hands, fitted.grouping, evidence.items, options.firm_percent),
-        parts,
-      )
-      prove identical(usual.wavering, parts.1)
-      prove identical(found.wavering, parts.1)
-      prove identical(found.cores, usual.cores)
-      groups = naming.piles(best.grouping, evidence.items)
-      prove identical(naming.piles(fitted.grouping, evidence.items), groups)
-      prove identical(usual.groups, groups)
-      prove identical(found.groups, groups)
-      prove found.disagreements == usual.disagreements
-      prove found.usual_disagreements == usual.usual_disagreements
-      prove identical(found.camps, usual.camps)
-      prove identical(found, usual)
-    }
+  if study.of(sortings) returns evidence and checked(demands, evidence) returns rules {
+    consensus.same_report(evidence, rules, demands, options)
   }
 }
 

@@ -4,7 +4,7 @@ import ./grouping { Grouping, first_items, is_complete, is_first, share_a_pile }
 import ./naming { stands_for }
 import ./rules { GroupLimit, Rules, first_sharing }
 import ./study { Study }
-import ./terms { are_together, obeys }
+import ./terms { are_together, is_named, obeys, times_listed }
 
 part proofs/obeying
 
@@ -40,7 +40,11 @@ pub fn checked<Item: Owned + Copy + Ordered + Shown>(
   demands: Demands<Item>,
   study: Study<Item>,
 ) -> Rules fails Conflict {
+  proved require study.items.strictly_sorted((a, b) => a < b)
   claim if succeeds { means_the_same(result, demands, study.items) }
+  claim if fails and every item: Item { study.items.has(item) or not is_named(demands, item) } {
+    are_impossible(demands, study.items)
+  }
 
   named = demands.ties.flatten() + demands.apart
   if named.filter(item => study.number_of(item) is none).min() is some(item) {
@@ -53,11 +57,14 @@ pub fn checked<Item: Owned + Copy + Ordered + Shown>(
     apart: numbers(demands.apart, study),
   }
 
-  if first_sharing(rules.apart, rules.tied(study.items.size)) is some((a, b)) {
+  tied = rules.tied(study.items.size)
+  if first_sharing(rules.apart, tied) is some((a, b)) {
+    proof tie_forbids(rules, demands, study.items, tied)
     fail :tied_and_apart("{study.items[a]}", "{study.items[b]}")
   }
 
   if rules.max_groups is some(limit) and rules.apart.size > limit {
+    proof limit_forbids(rules, demands, study.items)
     fail :too_many_apart(rules.apart.size, limit)
   }
 
@@ -79,6 +86,15 @@ pub spec fn means_the_same<Item: Owned>(
             obeys(groups, demands)
           })
       }
+    }
+  }
+}
+
+// Whether no grouping of these items obeys the demands.
+pub spec fn are_impossible<Item: Owned>(demands: Demands<Item>, items: [Item]) -> Bool {
+  every groups: List<List<Item>> {
+    if every item: Item { times_listed(groups, item) == Int(items.has(item)) } {
+      not obeys(groups, demands)
     }
   }
 }

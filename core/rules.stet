@@ -14,14 +14,31 @@ pub data Rules {
 
 pub spec fn Rules.are_obeyed(self, places: [Size?]) -> Bool {
   (if @max_groups is some(limit) { first_items(places).size <= limit } else { true })
-    and every tie in @ties {
-      every a in tie {
-        every b in tie { share_a_pile(places, a, b) }
-      }
-    }
+    and @keep_ties(places)
     and every i in 0..@apart.size {
       every j in 0..i { not share_a_pile(places, @apart[i], @apart[j]) }
     }
+}
+
+pub spec fn Rules.keep_ties(self, places: [Size?]) -> Bool {
+  every tie in @ties {
+    every a in tie {
+      every b in tie { share_a_pile(places, a, b) }
+    }
+  }
+}
+
+// Whether each grouping that keeps the ties also keeps each of these piles together.
+pub spec fn Rules.force(self, tied: [Size?]) -> Bool {
+  every places: Grouping {
+    if @keep_ties(places) {
+      every a in 0..tied.size {
+        every b in 0..tied.size {
+          if tied[a] == tied[b] { places.get(a) == places.get(b) }
+        }
+      }
+    }
+  }
 }
 
 // Whether a grouping that has every item obeys the rules.
@@ -60,10 +77,26 @@ pub fn first_sharing(items: [Size], places: [Size?]) -> (Size, Size)? {
 
 // Puts two items together only if they're tied, directly or through others.
 pub fn Rules.tied(self, item_count: Size) -> Grouping {
+  claim result.size == item_count and is_complete(result) and @force(result)
+
   var sets = graph.UnionFind()
   for tie in @ties {
-    for item in tie { _ = sets.union(tie[0], item) }
+    invariant @force_roots(sets)
+
+    for item in tie {
+      invariant @force_roots(sets)
+
+      _ = sets.union(tie[0], item)
+    }
   }
 
   sets.labels(item_count).map(root => some(root))
+}
+
+spec fn Rules.force_roots(self, sets: graph.UnionFind) -> Bool {
+  every places: Grouping {
+    if @keep_ties(places) {
+      every item: Int { places.get(item) == places.get(sets.smallest_in_set(item)) }
+    }
+  }
 }

@@ -38,6 +38,7 @@ pub Study is Equal
 
 pub fn Study.number_of<Item: Owned + Ordered>(self, item: Item) -> Size? {
   claim if result is some(number) { number < @items.size and @items[number] == item }
+  claim if @items.strictly_sorted((a, b) => a < b) { (result is none) == not @items.has(item) }
 
   number = @items.partition_point(other => other < item)
   if number < @items.size and @items[number] == item { number } else { none }
@@ -50,6 +51,7 @@ pub fn of<Item: Owned + Copy + Ordered + Key + Shown>(sortings: [Sorting<Item>])
     every item: Item { result.items.has(item) == was_sorted(sortings, item) }
   }
 
+  claim if succeeds { result.items.strictly_sorted((a, b) => a < b) }
   claim if succeeds { result.scores_as(sortings) }
   claim if succeeds {
     every sorting in sortings { result.includes(sorting.piles) }

@@ -67,3 +67,14 @@ pub spec fn obeys<Item: Owned>(groups: [List<Item>], demands: Demands<Item>) -> 
       every b in demands.apart { a == b or not are_together(groups, a, b) }
     }
 }
+
+// Whether each item that anyone sorted is in exactly one of the groups, which have nothing else.
+pub spec fn is_grouping<Item: Owned>(groups: [List<Item>], sortings: [Sorting<Item>]) -> Bool {
+  every item: Item {
+    times_listed(groups, item) == Int(was_sorted(sortings, item))
+  }
+}
+
+pub spec fn is_named<Item: Owned>(demands: Demands<Item>, item: Item) -> Bool {
+  demands.apart.has(item) or any tie in demands.ties { tie.has(item) }
+}

@@ -137,3 +137,77 @@ proof fn a_group_each<Item: Exact>(items: [Item], groups: [List<Item>]) {
     filled.size,
   )
 }
+
+proof fn limit_forbids<Item: Owned>(rules: Rules, demands: Demands<Item>, items: [Item]) {
+  require items.all_distinct(item => item), is_numbering(rules, demands, items)
+  require rules.max_groups is some(limit) and rules.apart.size > limit
+  claim are_impossible(demands, items)
+
+  prove every groups: List<List<Item>> {
+    if (every item: Item { times_listed(groups, item) == Int(items.has(item)) })
+        and obeys(groups, demands) {
+      false
+    }
+  } by {
+    prove every item in items { are_together(groups, item, item) } by {
+      listed_is_held(groups, item)
+    }
+
+    a_group_each(rules.apart.map(number => items[number]), groups)
+  }
+}
+
+proof fn tie_forbids<Item: Owned>(
+  rules: Rules,
+  demands: Demands<Item>,
+  items: [Item],
+  tied: [Size?],
+) {
+  require items.all_distinct(item => item), is_numbering(rules, demands, items)
+  require tied.size == items.size, items.size <= 1 << 48, rules.force(tied)
+  require any i in 0..rules.apart.size {
+    any j in 0..i { share_a_pile(tied, rules.apart[i], rules.apart[j]) }
+  }
+
+  claim are_impossible(demands, items)
+
+  same_rules(rules, demands, items)
+  prove every groups: List<List<Item>> {
+    if (every item: Item { times_listed(groups, item) == Int(items.has(item)) })
+        and obeys(groups, demands) {
+      false
+    }
+  } by {
+    can_be_numbered(groups, items)
+  }
+}
+
+proof fn can_be_numbered<Item: Owned>(groups: List<List<Item>>, items: [Item]) {
+  require items.size <= 1 << 48, groups.size <= 1 << 48
+  require every item: Item { times_listed(groups, item) == Int(items.has(item)) }
+  claim any places: Grouping { is_complete(places) and stands_for(places, groups, items) }
+
+  places = items.map(item => Size.of(groups.find_where(group => group.has(item)) else -1))
+  prove every at, item in items {
+    every g in 0..groups.size { groups[g].has(item) == (places[at] == g) }
+  } by {
+    listed_is_held(groups, item)
+  }
+
+  prove every item in items { are_together(groups, item, item) } by { listed_is_held(groups, item) }
+  prove is_complete(places) and stands_for(places, groups, items)
+}
+
+// An item that's listed once is in just one group.
+proof fn listed_is_held<Item: Exact>(groups: [List<Item>], item: Item) {
+  decreases groups.size
+  claim times_listed(groups, item) >= 0
+  claim (times_listed(groups, item) > 0) == any group in groups { group.has(item) }
+  claim if times_listed(groups, item) <= 1 {
+    every g in 0..groups.size {
+      every h in 0..g { not (groups[g].has(item) and groups[h].has(item)) }
+    }
+  }
+
+  if groups.size > 0 { listed_is_held(groups[..groups.size - 1], item) }
+}
