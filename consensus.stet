@@ -11,7 +11,7 @@ import ./core/demands
 import ./core/firmness { is_at_home, times_firm, times_wavering }
 import ./core/fitting
 import ./core/grouping { Grouping, first_items, is_complete, total_disputed }
-import ./core/hand { Hand }
+import ./core/hand { Hand, sortings_of }
 import ./core/labels
 import ./core/naming { stands_for }
 import ./core/rules { Rules }
@@ -237,6 +237,7 @@ fn report<Item: Owned + Copy>(
   }
 
   hands = evidence.sortings.map(sorting => Hand(sorting))
+  prove identical(sortings_of(hands), evidence.sortings)
   usual = search.best_grouping(hands, evidence.items.size)
   best = fitting.best_grouping(hands, obeyed, usual)
   (cores, wavering) = firmness.divide(hands, best.grouping, evidence.items, options.firm_percent)

@@ -18,13 +18,17 @@ pub fn best_grouping(hands: [Hand], rules: Rules, usual: Candidate) -> Candidate
   spec sortings = sortings_of(hands)
 
   proved require usual.is_scored(sortings)
+  proved require every sorting in sortings {
+    if is_complete(sorting) { usual.disagreements <= total_disputed(sortings, sorting) }
+  }
+
   claim result.is_scored(sortings) and rules.are_obeyed(result.grouping)
   claim if rules.are_obeyed(usual.grouping) { identical(result, usual) }
   claim if every sorting in sortings { sorting.size == usual.grouping.size } {
     result.grouping.size == usual.grouping.size
   }
 
-  claim rules.are_obeyed(usual.grouping) or every sorting in sortings {
+  claim every sorting in sortings {
     if is_complete(sorting) and rules.are_obeyed(sorting) {
       result.disagreements <= total_disputed(sortings, sorting)
     }

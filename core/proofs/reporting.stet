@@ -41,6 +41,9 @@ internal proof fn same_report<Item: Owned + Copy>(
     prove identical(found.wavering, usual.wavering)
     prove identical(found.cores, usual.cores)
     prove identical(found.camps, usual.camps)
+    prove found.disagreements == fitted.disagreements and usual.disagreements == free.disagreements
+    prove found.usual_disagreements == usual.usual_disagreements
+    prove identical(found.evidence, usual.evidence)
     prove identical(found, usual)
   }
 }
