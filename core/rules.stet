@@ -65,10 +65,6 @@ pub fn first_sharing(items: [Size], places: [Size?]) -> (Size, Size)? {
       any j in 0..at { places[items[j]] == place }
     }
 
-    invariant every i in 0..at {
-      every j in 0..i { places[items[i]] != places[items[j]] }
-    }
-
     if seen.put(places[item], item) is some(earlier) { return (earlier, item) }
   }
 
@@ -83,11 +79,7 @@ pub fn Rules.tied(self, item_count: Size) -> Grouping {
   for tie in @ties {
     invariant @force_roots(sets)
 
-    for item in tie {
-      invariant @force_roots(sets)
-
-      _ = sets.union(tie[0], item)
-    }
+    for item in tie { _ = sets.union(tie[0], item) }
   }
 
   sets.labels(item_count).map(root => some(root))

@@ -59,25 +59,7 @@ proof fn same_verdict<Item: Owned>(
       == every a in demands.ties[t] {
         every b in demands.ties[t] { are_together(groups, a, b) }
       }
-  } by {
-    same_tie(rules.ties[t], demands.ties[t], places, groups, items)
   }
-}
-
-proof fn same_tie<Item: Exact>(
-  numbers: [Size],
-  named: [Item],
-  places: [Size?],
-  groups: [List<Item>],
-  items: [Item],
-) {
-  require are_numbers(numbers, named, items), stands_for(places, groups, items)
-  claim (every a in numbers {
-    every b in numbers { share_a_pile(places, a, b) }
-  })
-    == every a in named {
-      every b in named { are_together(groups, a, b) }
-    }
 }
 
 proof fn same_apart<Item: Exact>(
@@ -102,17 +84,7 @@ proof fn no_more_piles<Item: Exact>(places: [Size?], groups: [List<Item>], items
   require stands_for(places, groups, items)
   claim first_items(places).size <= groups.count(group => group.size > 0)
 
-  firsts = first_items(places)
-  prove firsts.strictly_sorted((a, b) => a < b)
-  prove every first in firsts {
-    is_first(places, first) and share_a_pile(places, first, first)
-  }
-
-  prove every i in 0..firsts.size {
-    every j in 0..i { not share_a_pile(places, firsts[i], firsts[j]) }
-  }
-
-  a_group_each(firsts.map(first => items[first]), groups)
+  a_group_each(first_items(places).map(first => items[first]), groups)
 }
 
 // Items that are all in different groups are no more than the groups.
@@ -125,11 +97,6 @@ proof fn a_group_each<Item: Exact>(items: [Item], groups: [List<Item>]) {
   claim items.size <= groups.count(group => group.size > 0)
 
   filled = groups.filter(group => group.size > 0)
-  filter_is(groups, group => group.size > 0)
-  prove every item in items {
-    any group in filled { group.has(item) }
-  }
-
   pigeonhole_in_range(
     items,
     item => filled.find_where(group => group.has(item)) else 0,
@@ -138,6 +105,7 @@ proof fn a_group_each<Item: Exact>(items: [Item], groups: [List<Item>]) {
   )
 }
 
+// Each item that's kept apart needs a group of its own.
 proof fn limit_forbids<Item: Owned>(rules: Rules, demands: Demands<Item>, items: [Item]) {
   require items.all_distinct(item => item), is_numbering(rules, demands, items)
   require rules.max_groups is some(limit) and rules.apart.size > limit
@@ -149,14 +117,12 @@ proof fn limit_forbids<Item: Owned>(rules: Rules, demands: Demands<Item>, items:
       false
     }
   } by {
-    prove every item in items { are_together(groups, item, item) } by {
-      listed_is_held(groups, item)
-    }
-
     a_group_each(rules.apart.map(number => items[number]), groups)
   }
 }
 
+// Groups that obeyed would have a numbering that keeps the ties, and so joins two that are kept
+// apart.
 proof fn tie_forbids<Item: Owned>(
   rules: Rules,
   demands: Demands<Item>,
@@ -171,7 +137,6 @@ proof fn tie_forbids<Item: Owned>(
 
   claim are_impossible(demands, items)
 
-  same_rules(rules, demands, items)
   prove every groups: List<List<Item>> {
     if (every item: Item { times_listed(groups, item) == Int(items.has(item)) })
         and obeys(groups, demands) {
@@ -193,9 +158,6 @@ proof fn can_be_numbered<Item: Owned>(groups: List<List<Item>>, items: [Item]) {
   } by {
     listed_is_held(groups, item)
   }
-
-  prove every item in items { are_together(groups, item, item) } by { listed_is_held(groups, item) }
-  prove is_complete(places) and stands_for(places, groups, items)
 }
 
 // An item that's listed once is in just one group.

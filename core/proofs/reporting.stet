@@ -25,6 +25,8 @@ internal proof fn same_report<Item: Owned + Copy>(
     fitted = fitting.best_grouping(hands, obeyed, best)
     prove identical(free, best)
     prove is_complete(best.grouping) and stands_for(best.grouping, usual.groups, evidence.items)
+
+    // The usual grouping obeys the rules, so neither call searches again.
     prove obeyed.are_obeyed(best.grouping)
     prove identical(fitted, free)
 
@@ -33,17 +35,6 @@ internal proof fn same_report<Item: Owned + Copy>(
       naming.piles(fitted.grouping, evidence.items),
       naming.piles(free.grouping, evidence.items),
     )
-    prove identical(found.groups, usual.groups)
-    prove identical(
-      firmness.divide(hands, fitted.grouping, evidence.items, options.firm_percent),
-      firmness.divide(hands, free.grouping, evidence.items, options.firm_percent),
-    )
-    prove identical(found.wavering, usual.wavering)
-    prove identical(found.cores, usual.cores)
-    prove identical(found.camps, usual.camps)
     prove found.disagreements == fitted.disagreements and usual.disagreements == free.disagreements
-    prove found.usual_disagreements == usual.usual_disagreements
-    prove identical(found.evidence, usual.evidence)
-    prove identical(found, usual)
   }
 }
