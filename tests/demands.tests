@@ -140,3 +140,17 @@ test "a limit of six recovers six piles from noisy sortings" {
     List.filled_by(30, seed => combine_with(noisy_study(seed), Demands<Int> { max_groups: 6 }))
   expect results.count(found => found.groups == true_piles) >= 28
 }
+
+// This wouldn't compile if `combine` had gained a failure, or `Problem` a case.
+test "a caller who makes no demands has only the same two failures to handle" {
+  _ = combine(study(["aa"])) catch problem {
+    match problem {
+      :repeated_item(sorter, item) => expect (sorter, item) == ("A", "a")
+      :repeated_sorter(_) => panic("there's only one sorter")
+    }
+
+    return
+  }
+
+  panic("the sorting has an item twice")
+}
