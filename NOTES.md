@@ -1,10 +1,10 @@
 # Notes
 
 ## Open questions
-None.
+- Is a heading's commonest spelling counted in its own group, or over the whole study? For now it's among the piles that match the group, so two groups may spell one name differently.
 
 ## Rules that must always hold
-1. Renaming piles, or giving the sortings, their piles or their items in another order, never changes my result, or whether it's refused. Nor does the order of my demands, or of the items in one.
+1. Renaming piles, or giving the sortings, their piles or their items in another order, never changes my result, or whether it's refused. Nor does the order of my demands, or of the items in one. Piles' names decide only the suggested headings, which no order changes either.
 2. An item that a sorter left out counts as neither agreement nor disagreement.
 3. The groups disagree with the sortings no more than any complete sorting that obeys my demands. With no demands, that's any complete sorting.
 4. Every item that anyone sorted is in exactly one group, and is either in one core or wavering.
@@ -14,10 +14,11 @@ None.
 8. A sorting that omitted an item, or all of a group, neither raises nor lowers that group's weight for the item.
 9. The groups obey every demand. Demands on sorted items are refused only if no grouping could obey them.
 10. A demand isn't a vote. Disagreements and all tallies count the sortings alone.
+11. A suggested heading's number is exactly how many sorters gave that name to a pile that matches the group.
 
 ## Other rules
 - Items are compared exactly, so "Fig" and "fig" are two items.
-- Empty piles are ignored. A sorting of fewer than two items adds its item, but isn't counted as a sorter.
+- Empty piles are ignored. A sorting of fewer than two items adds its item, but isn't counted as a sorter, except toward a heading.
 - Of two groupings that are equally good, the search prefers the one that joins more. Other ties depend on the items' order, so renaming an item can change them. Sorters' names decide nothing.
 - Parts of a group that no sorter ever mixed are returned as separate groups, unless they're tied or the limit leaves no room. They're never one core.
 - Naming an item twice in a demand is the same as naming it once, and an empty tie is ignored.
@@ -32,3 +33,6 @@ None.
 - If the only camp is exactly half of the sorters, apart from bystanders, the other half is held against it in place of the consensus, and may be a camp too.
 - A bystander omitted the items on which a view differs from the consensus. On their items, the two are at most a tenth as many moves apart as on someone else's.
 - A camp's members are linked by allies. Two sorters are allies if, on the items that both sorted, each disputes fewer pairs with the camp's groups than with the consensus.
+- Names are compared by Unicode's rules. Tabs and no-break spaces are spaces, "Straße" is "STRASSE", and an accented letter may be typed as one character or two. Accents and spaces inside a name still count.
+- Of two names that as many sorters gave, the first in character order comes first, ignoring capitals. Of two equally common spellings, the first in character order is shown, so "Fruit" beats "fruit".
+- Headings count the sortings that I pass for them, even if those aren't the ones that were combined. An item that's in no group still counts toward its pile's size.
