@@ -12,6 +12,7 @@ import ./core/firmness { is_at_home, times_firm, times_wavering }
 import ./core/fitting
 import ./core/grouping { Grouping, first_items, is_complete, total_disputed }
 import ./core/hand { Hand, sortings_of }
+import ./core/headings
 import ./core/labels
 import ./core/naming { stands_for }
 import ./core/rules { Rules }
@@ -33,6 +34,8 @@ pub type Tally = tally.Tally
 pub type Core<Item: Owned> = firmness.Core<Item>
 pub type Wavering<Item: Owned> = firmness.Wavering<Item>
 pub type Link = board.Link
+pub type Pile<Item: Owned> = headings.Pile<Item>
+pub type NamedSorting<Item: Owned> = headings.NamedSorting<Item>
 
 // Below a half, items that were usually apart would count as firmly together.
 pub type FirmPercent = Int where 50 <= it <= 100
@@ -88,6 +91,13 @@ pub fn from_labels<Item: Owned + Copy, Label: Key + Copy>(
   claim result.sorter == sorter and identical(result.piles, labels.piles_by_label(labeled))
 
   Sorting { sorter, piles: labels.piles(labeled) }
+}
+
+// The same sorters and piles, as `combine` and `combine_with` take them.
+pub fn without_names<Item: Owned + Copy>(sortings: [NamedSorting<Item>]) -> List<Sorting<Item>> {
+  sortings.map(sorting => {
+    Sorting { sorter: sorting.sorter, piles: sorting.piles.map(pile => pile.items) }
+  })
 }
 
 // Searches for the grouping that disagrees least with the sortings, which may omit items.
