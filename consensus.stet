@@ -36,6 +36,7 @@ pub type Wavering<Item: Owned> = firmness.Wavering<Item>
 pub type Link = board.Link
 pub type Pile<Item: Owned> = headings.Pile<Item>
 pub type NamedSorting<Item: Owned> = headings.NamedSorting<Item>
+pub type Heading = headings.Heading
 
 // Below a half, items that were usually apart would count as firmly together.
 pub type FirmPercent = Int where 50 <= it <= 100
@@ -274,4 +275,16 @@ fn report<Item: Owned + Copy>(
 // nobody sorted one of them.
 pub fn Consensus.pair<Item: Owned + Ordered>(self, a: Item, b: Item) -> Tally? {
   tally.of_pair(@evidence.sortings, try @evidence.number_of(a), try @evidence.number_of(b))
+}
+
+// The suggested headings for each of `groups`, with the one that most sorters gave first. A pile
+// suggests its name for a group if the items that they share are at least two thirds of the pile,
+// and two thirds of the group's items that its sorter sorted.
+pub fn Consensus.headings<Item: Owned + Copy + Ordered + Key + Shown>(
+  self,
+  sortings: [NamedSorting<Item>],
+) -> List<List<Heading>> fails Problem {
+  // A sorter or an item that's repeated would be counted twice, so it's refused as in `combine`.
+  _ = study.of(without_names(sortings))
+  headings.suggest(sortings, @groups)
 }

@@ -1,6 +1,8 @@
 // Piles with names, and the headings that they suggest.
 
-import consensus { NamedSorting, Pile, without_names }
+import consensus {
+  Consensus, Demands, Heading, NamedSorting, Pile, combine, combine_with, without_names,
+}
 import ./model { study }
 
 // Writes sortings briefly. In "Fruit=ab|=cd", the pile of a and b is named Fruit, and the other has
@@ -16,7 +18,108 @@ fn pile_of(text: Str) -> Pile<Text> {
   Pile { name, items: (letters else panic("each pile has an =")).char_list().map(c => "{c}") }
 }
 
+// Writes each group with its headings, as in "ab: Fruit 3, Sweet 2".
+fn described(found: Consensus<Text>, sortings: [NamedSorting<Text>]) -> List<Text> {
+  headings = found.headings(sortings)
+  expect headings.size == found.groups.size
+  List.filled_by(headings.size, group => {
+    listed = headings[group].map(heading => " {heading.name} {heading.sorters}")
+    "{found.groups[group].join("")}:{listed.join(",")}"
+  })
+}
+
+fn suggested(rows: [Str]) -> List<Text> {
+  sortings = named_study(rows)
+  described(combine(without_names(sortings)), sortings)
+}
+
 test "dropping the names keeps each sorter and each pile, named or not" {
   sortings = named_study(["Fruit=ab|=cd", "Misc=c|Misc=ba|Empty="])
   expect without_names(sortings) == study(["ab|cd", "c|ba|"])
+}
+
+test "the name that most sorters gave comes first" {
+  expect suggested(["Fruit=abc|Veg=def"].repeat(3) + ["Sweet=abc|Veg=def"].repeat(2))
+    == ["abc: Fruit 3, Sweet 2", "def: Veg 5"]
+  expect suggested(["Fruit=ab"].repeat(2) + ["Sweet=ab"].repeat(3)) == ["ab: Sweet 3, Fruit 2"]
+}
+
+test "capitals and spaces at either end don't make another name" {
+  expect suggested(["Fruit=ab|Veg=cd"].repeat(3) + ["fruit=ab|Veg=cd", " FRUIT =ab|Veg=cd"])
+    == ["ab: Fruit 5", "cd: Veg 5"]
+}
+
+test "the shared items have to be two thirds of the pile" {
+  expect suggested(["Fruit=abc|Veg=def"].repeat(4) + ["Food=abcdef", "Sweet=ab|Savory=cdef"])
+    == ["abc: Fruit 4, Sweet 1", "def: Veg 4, Savory 1"]
+  expect suggested(["=ab|=cde"].repeat(4) + ["Just enough=abc", "Too few=abcde"])
+    == ["ab: Just enough 1", "cde:"]
+}
+
+test "they also have to be two thirds of what the sorter sorted of the group" {
+  rows = ["Fruit=abcd|Veg=ef"].repeat(3) + ["Sweet=ab|Veg=ef", "Red=ab|Green=cd|Veg=ef"]
+  expect suggested(rows) == ["abcd: Fruit 3, Sweet 1", "ef: Veg 5"]
+
+  // Items in an unnamed pile were still sorted.
+  expect suggested(["=abcd"].repeat(3) + ["Red=ab|=cd"]) == ["abcd:"]
+}
+
+test "a pile with no name, or a blank one, suggests nothing" {
+  expect suggested(["Fruit=ab|=cd", "Fruit=ab|=cd", "Fruit=ab|  =cd"]) == ["ab: Fruit 3", "cd:"]
+  expect Pile { items: ["a"] } == pile_of("=a")
+}
+
+test "one name may be suggested for several groups" {
+  expect suggested(["Pets=ab|Misc=cd"].repeat(3) + ["Misc=ab|Tools=cd"].repeat(2))
+    == ["ab: Pets 3, Misc 2", "cd: Misc 3, Tools 2"]
+  expect suggested(["Misc=ab|Misc=cd"]) == ["ab: Misc 1", "cd: Misc 1"]
+}
+
+test "with demands, the headings are for the groups that obey" {
+  rows = ["Fruit=abc|Veg=de|Dairy=fg"].repeat(6) + ["Produce=abcde|Dairy=fg"].repeat(4)
+  expect suggested(rows) == ["abc: Fruit 6", "de: Veg 6", "fg: Dairy 10"]
+
+  sortings = named_study(rows)
+  found = combine_with(without_names(sortings), Demands<Text> { max_groups: 2 })
+  expect described(found, sortings) == ["abcde: Produce 4", "fg: Dairy 10"]
+}
+
+test "an empty pile matches nothing, even if its sorter omitted the whole group" {
+  expect suggested(["=ab|=cd", "Empty=|Fruit=ab", "Empty="]) == ["ab: Fruit 1", "cd:"]
+  expect suggested(["Empty="]).is_empty() and suggested([]).is_empty()
+}
+
+test "a sorter who sorted one item can suggest a heading" {
+  expect suggested(["Fruit=abc", "Fruit=a", "Soap=z"]) == ["abc: Fruit 2", "z: Soap 1"]
+}
+
+test "spellings are counted without their spaces, and in each group by itself" {
+  rows = ["Misc=ab|misc=cd", "Misc=ab|misc=cd", " misc=ab", "misc =ab", "misc=ab", "MISC=ef"]
+  expect suggested(rows) == ["ab: misc 5", "cd: misc 2", "ef: MISC 1"]
+}
+
+test "ties go by the names, whatever order the sortings are in" {
+  var rows: List<Str> = ["fruit=ab", "Fruit=ab", "Sweet=ab", "apples=ab"]
+  if each(false, true) { rows.reverse() }
+  expect suggested(rows) == ["ab: Fruit 2, apples 1, Sweet 1"]
+}
+
+test "capitals and spaces needn't be ASCII, and accents and inner spaces still count" {
+  rows = ["Épices=a", "\u{a0}Épices\t=a", "épices=a", "e\u{301}pices=a", "Epices=a", "\u{3000}=a"]
+  expect suggested(rows) == ["a: Épices 4, Epices 1"]
+  expect suggested(["Straße=a", "STRASSE=a"]) == ["a: STRASSE 2"]
+  expect suggested(["Ice cream=a", "Icecream=a"]) == ["a: Ice cream 1, Icecream 1"]
+}
+
+test "an item that's in no group counts toward its pile's size" {
+  found = combine(study(["ab|cd"]))
+  expect described(found, named_study(["Fruit=abx|Veg=cdyz"])) == ["ab: Fruit 1", "cd:"]
+}
+
+test "a repeated sorter or item is refused, and not counted twice" {
+  found = combine(study(["ab"]))
+  once = named_study(["Fruit=ab"])
+  expect found.headings(once) == [[Heading { name: "Fruit", sorters: 1 }]]
+  expect found.headings(once + once) fails :repeated_sorter("A")
+  expect found.headings(named_study(["Fruit=ab|=a"])) fails :repeated_item("A", "a")
 }
