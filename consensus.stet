@@ -285,6 +285,6 @@ pub fn Consensus.headings<Item: Owned + Copy + Ordered + Key + Shown>(
   sortings: [NamedSorting<Item>],
 ) -> List<List<Heading>> fails Problem {
   // A sorter or an item that's repeated would be counted twice, so it's refused as in `combine`.
-  _ = study.of(without_names(sortings))
+  study.check(without_names(sortings))
   headings.suggest(sortings, @groups)
 }

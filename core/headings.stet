@@ -40,12 +40,13 @@ fn names_given<Item: Owned + Copy + Key>(
   piles: [Pile<Item>],
   group_of: Map<Item, Size>,
 ) -> Map<Size, Text> {
-  sorted = overlaps(piles.flat_map(pile => pile.items), group_of)
+  homes = piles.map(pile => pile.items.filter_map(item => group_of.get(item)))
+  sorted = counts(homes.flatten())
   var names = Map<Size, Text>()
-  for pile in piles {
+  for at, pile in piles {
     name = unicode.trim(pile.name)
     if name.is_empty() { continue }
-    for group, shared in overlaps(pile.items, group_of) {
+    for group, shared in counts(homes[at]) {
       whole = sorted.get(group) else panic("the sorter sorted each item of their pile")
       if 3 * shared >= 2 * pile.items.size and 3 * shared >= 2 * whole { names[group] = name }
     }
@@ -54,14 +55,11 @@ fn names_given<Item: Owned + Copy + Key>(
   names
 }
 
-// How many of the items are in each group that has any.
-fn overlaps<Item: Owned + Key>(items: [Item], group_of: Map<Item, Size>) -> Map<Size, Int> {
-  var counts = Map<Size, Int>()
-  for item in items {
-    if group_of.get(item) is some(group) { counts.get_or_insert(group, 0) += 1 }
-  }
-
-  counts
+// How many times each group is listed, if it is at all.
+fn counts(groups: [Size]) -> Map<Size, Int> {
+  var times = Map<Size, Int>()
+  for group in groups { times.get_or_insert(group, 0) += 1 }
+  times
 }
 
 // Ties go by the names themselves, so that the order of the sortings can't affect them.

@@ -68,6 +68,19 @@ pub fn of<Item: Owned + Copy + Ordered + Key + Shown>(sortings: [Sorting<Item>])
   study
 }
 
+// Refuses the same sortings as `of`, but is much quicker on those that it accepts.
+pub fn check<Item: Owned + Copy + Ordered + Key + Shown>(sortings: [Sorting<Item>]) {
+  claim succeeds == are_valid(sortings)
+
+  is_valid = are_distinct(sortings.map(sorting => sorting.sorter))
+    and sortings.all(sorting => are_distinct(sorting.piles.flatten()))
+
+  // Of several problems, `of` reports the same one whatever their order.
+  if not is_valid { _ = of(sortings) }
+}
+
+fn are_distinct<T: Copy + Key>(values: [T]) -> Bool { Set.of(values).size == values.size }
+
 // Whether each complete grouping has as many disputes here as its groups do with the sortings.
 pub spec fn Study.scores_as<Item: Owned + Ordered>(self, given: [Sorting<Item>]) -> Bool {
   every places: Grouping {
