@@ -1,9 +1,11 @@
 // Piles with names, and the headings that they suggest.
 
 import consensus {
-  Consensus, Demands, Heading, NamedSorting, Pile, combine, combine_with, without_names,
+  Consensus, Demands, Heading, NamedSorting, Pile, Sorting, combine, combine_with, without_names,
 }
-import ./model { study }
+import random
+import ./model { Row, sortings_of, study }
+import ./varied { varied_study }
 
 // Writes sortings briefly. In "Fruit=ab|=cd", the pile of a and b is named Fruit, and the other has
 // no name. The sorters are A, B, C and so on.
@@ -122,4 +124,55 @@ test "a repeated sorter or item is refused, and not counted twice" {
   expect found.headings(once) == [[Heading { name: "Fruit", sorters: 1 }]]
   expect found.headings(once + once) fails :repeated_sorter("A")
   expect found.headings(named_study(["Fruit=ab|=a"])) fails :repeated_item("A", "a")
+}
+
+const names: List<Text> = ["", "  ", "Fruit", "fruit", " fruit", "FRUIT ", "Veg", "veg", "misc"]
+
+fn named_at_random(sortings: [Sorting<Int>], seed: Int) -> List<NamedSorting<Int>> {
+  var rng = random.stream(seed, 1)
+  sortings.map(sorting => {
+    piles = sorting.piles.map(items => Pile { name: names[rng.below(names.size)], items })
+    NamedSorting { sorter: sorting.sorter, piles }
+  })
+}
+
+fn shuffled(take sortings: List<NamedSorting<Int>>, seed: Int) -> List<NamedSorting<Int>> {
+  var rng = random.stream(seed, 2), mixed = sortings
+  rng.shuffle(edit mixed)
+  for edit sorting in mixed {
+    rng.shuffle(edit sorting.piles)
+    for edit pile in sorting.piles { rng.shuffle(edit pile.items) }
+  }
+
+  mixed
+}
+
+fn check_headings(sortings: [Sorting<Int>], seed: Int) {
+  named = named_at_random(sortings, seed)
+  expect without_names(named) == sortings
+  for found in [combine(sortings), combine_with(sortings, Demands<Int> { max_groups: 2 })] {
+    headings = found.headings(named)
+    expect headings == found.groups.map(group => model.headings(named, group))
+    expect found.headings(shuffled(named, seed)) == headings
+  }
+}
+
+test "the headings are the model's, in whatever order they're given" (rows: List<Row>, seed: Int) {
+  check_headings(sortings_of(rows), seed)
+}
+
+test "they are on larger studies too" (seed: Int) { check_headings(varied_study(seed), seed) }
+
+test "faulty sortings get the refusal that combine gives, in any order" (seed: Int) {
+  sortings = varied_study(seed)
+  found = combine(sortings)
+  var faulty = named_at_random(sortings, seed)
+  for edit sorting in faulty { sorting.piles.push(Pile { items: [1, 2, 2, 1] }) }
+  if each(false, true) { faulty += named_at_random(sortings, seed) }
+  _ = combine(without_names(faulty)) catch problem {
+    expect found.headings(shuffled(faulty, seed)) fails problem
+    return
+  }
+
+  panic("each sorting has an item twice")
 }

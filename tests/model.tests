@@ -1,7 +1,7 @@
 // Inputs for the tests, and SPEC.md's terms worked out pair by pair, with none of the package's
 // code.
 
-import consensus { Demands, Sorting, Tally }
+import consensus { Demands, Heading, NamedSorting, Sorting, Tally }
 
 // Writes sortings briefly. In "ab|c", a and b share a pile. The sorters are A, B, C and so on.
 pub fn study(rows: [Str]) -> List<Sorting<Text>> {
@@ -138,4 +138,31 @@ pub fn moves(a: [List<Int>], b: [List<Int>]) -> Int {
   }
 
   shared - (most.values().max() else 0)
+}
+
+// A group's suggested headings. The names have to be ASCII.
+pub fn headings(sortings: [NamedSorting<Int>], group: [Int]) -> List<Heading> {
+  spellings = sortings.flat_map(sorting => matching_names(sorting, group))
+  names = Set.of(spellings.map(spelling => spelling.lower_ascii())).keys()
+  found = names.map(name => {
+    alike = spellings.filter(spelling => spelling.lower_ascii() == name)
+    Heading {
+      name: alike.sorted_by(a => (-alike.count(b => a == b), a[..]))[0],
+      sorters: sortings.count(sorting => {
+        matching_names(sorting, group).any(given => given.lower_ascii() == name)
+      }),
+    }
+  })
+
+  found.sorted_by(heading => (-heading.sorters, heading.name.lower_ascii()))
+}
+
+fn matching_names(sorting: NamedSorting<Int>, group: [Int]) -> List<Text> {
+  sorted = group.count(item => sorting.piles.any(pile => pile.items.has(item)))
+  matching = sorting.piles.filter(pile => {
+    shared = group.count(item => pile.items.has(item))
+    not pile.items.is_empty() and 3 * shared >= 2 * max(pile.items.size, sorted)
+  })
+
+  matching.map(pile => copy pile.name.trim()).filter(name => name != "")
 }
