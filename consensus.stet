@@ -20,7 +20,8 @@ import ./core/search
 import ./core/study { Study }
 import ./core/tally
 import ./core/terms {
-  are_valid, is_grouping, is_named, obeys, omits_nothing, times_listed, total_disputes, was_sorted,
+  are_counted, are_disjoint, are_ranked, are_valid, is_grouping, is_named, obeys, omits_nothing,
+  times_listed, total_disputes, was_sorted,
 }
 
 part core/proofs/reporting
@@ -75,6 +76,8 @@ pub type Consensus<Item: Owned> {
 
   evidence: Study<Item>,
 }
+  claim are_disjoint(@groups)
+
   // No complete sorting disagrees with the sortings less than the usual groups do.
   claim every sorting in @evidence.sortings {
     if is_complete(sorting) {
@@ -96,6 +99,11 @@ pub fn from_labels<Item: Owned + Copy, Label: Key + Copy>(
 
 // The same sorters and piles, as `combine` and `combine_with` take them.
 pub fn without_names<Item: Owned + Copy>(sortings: [NamedSorting<Item>]) -> List<Sorting<Item>> {
+  claim result.size == sortings.size and every at, named in sortings {
+    result[at].sorter == named.sorter
+      and identical(result[at].piles, named.piles.map(pile => pile.items))
+  }
+
   sortings.map(sorting => {
     Sorting { sorter: sorting.sorter, piles: sorting.piles.map(pile => pile.items) }
   })
@@ -284,6 +292,18 @@ pub fn Consensus.headings<Item: Owned + Copy + Ordered + Key + Shown>(
   self,
   sortings: [NamedSorting<Item>],
 ) -> List<List<Heading>> fails Problem {
+  claim succeeds == are_valid(without_names(sortings))
+
+  // Each name that was given to a matching pile is listed once, with exactly its number of sorters.
+  claim if succeeds {
+    result.size == @groups.size
+      and every number, group in @groups { are_counted(result[number], sortings, group) }
+  }
+
+  claim if succeeds {
+    every listed in result { are_ranked(listed) }
+  }
+
   // A sorter or an item that's repeated would be counted twice, so it's refused as in `combine`.
   study.check(without_names(sortings))
   headings.suggest(sortings, @groups)

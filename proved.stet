@@ -1,6 +1,8 @@
 // Laws that compare two calls. This file is only here for its proofs.
 
-import ./consensus { Demands, Options, Sorting, combine, combine_with, from_labels }
+import ./consensus {
+  Consensus, Demands, NamedSorting, Options, Sorting, combine, combine_with, from_labels,
+}
 import ./core/demands { checked }
 import ./core/grouping { disputed_pairs, is_disputed }
 import ./core/labels { is_relabeling }
@@ -136,6 +138,16 @@ pub fn both_kinds_of_item(
 ) {
   all_laws(texts, on_texts, options)
   all_laws(numbers, on_numbers, options)
+}
+
+pub fn both_kinds_of_named_item(
+  of_texts: Consensus<Text>,
+  texts: [NamedSorting<Text>],
+  of_numbers: Consensus<Int>,
+  numbers: [NamedSorting<Int>],
+) {
+  _ = of_texts.headings(texts)
+  _ = of_numbers.headings(numbers)
 }
 
 pub fn both_kinds_of_labeled_item(

@@ -1,6 +1,12 @@
 // Suggests headings for groups, from the names that sorters gave their piles.
 
 import unicode
+import ./terms {
+  are_counted, are_disjoint, are_ranked, gave, has_key, shared_items, sorters_giving, suggests,
+  times_listed,
+}
+
+part proofs/suggesting
 
 // A pile whose name is blank is unnamed.
 pub data Pile<Item: Owned> { name: Text = "", items: List<Item> }
@@ -16,20 +22,64 @@ pub fn suggest<Item: Owned + Copy + Key>(
   sortings: [NamedSorting<Item>],
   groups: [List<Item>],
 ) -> List<List<Heading>> {
+  proved require are_disjoint(groups)
+  claim result.size == groups.size
+  claim every number, group in groups { are_counted(result[number], sortings, group) }
+  claim every listed in result { are_ranked(listed) }
+
   group_of = group_numbers(groups)
   var names = List.filled(groups.size, List<Text>())
-  for sorting in sortings {
-    for group, name in names_given(sorting.piles, group_of) { names[group].push(name) }
+  for at, sorting in sortings {
+    invariant names.size == groups.size
+    invariant every number, group in groups {
+      every key: Text {
+        times_given(names[number], key) == sorters_giving(sortings[..at], key, group)
+      }
+    }
+
+    given = names_given(sorting.piles, group_of)
+    spec before = names
+    for group, name in given {
+      invariant names.size == groups.size
+      invariant every number in 0..groups.size {
+        names[number]
+          == if given.get(number) is some(added) and not _rest.has(number) {
+            before[number] + [added]
+          } else {
+            before[number]
+          }
+      }
+
+      names[group].push(name)
+    }
+
+    prove every number, group in groups {
+      every key: Text {
+        (given.get(number) is some(name) and has_key(name, key)) == gave(sorting, key, group)
+      }
+    } by {
+      same_names(sorting, given, number, groups, group_of)
+    }
   }
 
-  names.map(given => ranked(given))
+  names.map(each => ranked(each))
 }
 
 fn group_numbers<Item: Owned + Copy + Key>(groups: [List<Item>]) -> Map<Item, Size> {
+  proved require are_disjoint(groups)
+  claim is_index(result, groups)
+
   var group_of = Map<Item, Size>()
   for number, group in groups {
+    invariant every other, home in group_of { home < groups.size and groups[home].has(other) }
+    invariant every earlier in 0..number {
+      every other in groups[earlier] { group_of.has(other) }
+    }
+
     for item in group { group_of[item] = number }
   }
+
+  proof one_home_each(groups)
 
   group_of
 }
@@ -40,13 +90,33 @@ fn names_given<Item: Owned + Copy + Key>(
   piles: [Pile<Item>],
   group_of: Map<Item, Size>,
 ) -> Map<Size, Text> {
+  claim are_given(result, piles, piles.size, group_of)
+
   homes = piles.map(pile => pile.items.filter_map(item => group_of.get(item)))
   sorted = counts(homes.flatten())
+  proof same_homes(piles, homes, group_of)
   var names = Map<Size, Text>()
   for at, pile in piles {
+    invariant are_given(names, piles, at, group_of)
+
     name = unicode.trim(pile.name)
     if name.is_empty() { continue }
-    for group, shared in counts(homes[at]) {
+    overlaps = counts(homes[at])
+    for group, shared in overlaps {
+      invariant every other, given in names {
+        any p in 0..=at {
+          is_match(piles, p, other, group_of) and unicode.trim(piles[p].name) == given
+        }
+      }
+
+      invariant every other: Size {
+        every p in 0..=at {
+          if is_match(piles, p, other, group_of) and (p < at or not _rest.has(other)) {
+            names.has(other)
+          }
+        }
+      }
+
       whole = sorted.get(group) else panic("the sorter sorted each item of their pile")
       if 3 * shared >= 2 * pile.items.size and 3 * shared >= 2 * whole { names[group] = name }
     }
@@ -57,6 +127,10 @@ fn names_given<Item: Owned + Copy + Key>(
 
 // How many times each group is listed, if it is at all.
 fn counts(groups: [Size]) -> Map<Size, Int> {
+  claim every group: Size {
+    (result.get(group) else 0) == groups.count_of(group) and result.has(group) == groups.has(group)
+  }
+
   var times = Map<Size, Int>()
   for group in groups { times.get_or_insert(group, 0) += 1 }
   times
@@ -64,12 +138,34 @@ fn counts(groups: [Size]) -> Map<Size, Int> {
 
 // Ties go by the names themselves, so that the order of the sortings can't affect them.
 fn ranked(names: [Text]) -> List<Heading> {
-  var alike = names.group_by(name => unicode.name_key(name)).entry_list()
+  claim are_ranked(result)
+  claim every heading in result {
+    unicode.name_key(heading.name) returns _
+      and heading.sorters == times_given(names, unicode.name_key(heading.name))
+  }
+
+  claim every key: Text {
+    result.count(heading => has_key(heading.name, key)) == Int(times_given(names, key) > 0)
+  }
+
+  var by_key = Map<Text, List<Text>>()
+  for at, name in names {
+    invariant are_sorted_out(by_key.entry_list(), names[..at])
+
+    by_key.get_or_insert(unicode.name_key(name), []).push(name)
+  }
+
+  var alike = by_key.entry_list()
   alike.sort_by(entry => (-entry.value.size, entry.key[..]))
-  alike.map(entry => Heading { name: commonest(entry.value), sorters: entry.value.size })
+  prove are_sorted_out(alike, names)
+  headings = alike.map(entry => Heading { name: commonest(entry.value), sorters: entry.value.size })
+  proof same_keys(headings, alike)
+  headings
 }
 
 fn commonest(spellings: [Text]) -> Text {
+  claim spellings.has(result)
+
   in_order = spellings.sorted()
   runs = in_order.chunks_by(spelling => spelling[..])
   longest = runs.max_by(run => run.size) else panic("each name has a spelling")

@@ -1,7 +1,9 @@
 // SPEC.md's terms, in the caller's own items and piles. Only claims use these, and they call none
 // of the package's code.
 
+import unicode
 import ./demands { Demands }
+import ./headings { Heading, NamedSorting, Pile }
 import ./study { Sorting }
 
 pub spec fn items_in<Item: Exact>(piles: [List<Item>]) -> [Item] { piles.flat_map(pile => pile) }
@@ -77,4 +79,60 @@ pub spec fn is_grouping<Item: Owned>(groups: [List<Item>], sortings: [Sorting<It
 
 pub spec fn is_named<Item: Owned>(demands: Demands<Item>, item: Item) -> Bool {
   demands.apart.has(item) or any tie in demands.ties { tie.has(item) }
+}
+
+pub spec fn shared_items<Item: Owned>(pile: Pile<Item>, group: [Item]) -> Int {
+  pile.items.count(item => group.has(item))
+}
+
+// Whether one of a sorter's piles has a name, and matches a group.
+pub spec fn suggests<Item: Owned>(pile: Pile<Item>, piles: [Pile<Item>], group: [Item]) -> Bool {
+  not unicode.trim(pile.name).is_empty()
+    and pile.items.size > 0
+    and 3 * shared_items(pile, group) >= 2 * pile.items.size
+    and 3 * shared_items(pile, group) >= 2 * piles.sum(each => shared_items(each, group))
+}
+
+// Names with the same key count as one.
+pub spec fn has_key(name: Str, key: Text) -> Bool {
+  unicode.name_key(name) returns _ and unicode.name_key(name) == key
+}
+
+// Whether a sorter gave a name with this key to a pile that matches the group.
+pub spec fn gave<Item: Owned>(sorting: NamedSorting<Item>, key: Text, group: [Item]) -> Bool {
+  any pile in sorting.piles {
+    suggests(pile, sorting.piles, group) and has_key(unicode.trim(pile.name), key)
+  }
+}
+
+pub spec fn sorters_giving<Item: Owned>(
+  sortings: [NamedSorting<Item>],
+  key: Text,
+  group: [Item],
+) -> Int {
+  sortings.count(sorting => gave(sorting, key, group))
+}
+
+// Whether each name that was given for the group is listed once, with its number, and no other is.
+pub spec fn are_counted<Item: Owned>(
+  headings: [Heading],
+  sortings: [NamedSorting<Item>],
+  group: [Item],
+) -> Bool {
+  (every heading in headings {
+    unicode.name_key(heading.name) returns _
+      and heading.sorters == sorters_giving(sortings, unicode.name_key(heading.name), group)
+  })
+    and every key: Text {
+      headings.count(heading => has_key(heading.name, key))
+        == Int(sorters_giving(sortings, key, group) > 0)
+    }
+}
+
+pub spec fn are_ranked(headings: [Heading]) -> Bool {
+  every at in 1..headings.size { headings[at - 1].sorters >= headings[at].sorters }
+}
+
+pub spec fn are_disjoint<Item: Owned>(groups: [List<Item>]) -> Bool {
+  every item: Item { times_listed(groups, item) <= 1 }
 }
