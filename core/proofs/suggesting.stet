@@ -85,9 +85,6 @@ proof fn one_home_each<Item: Owned>(groups: [List<Item>]) {
 proof fn two_terms<T: Exact>(values: [T], a: Int, b: Int, term: fn(T) -> Int) {
   require 0 <= b < a < values.size, every value in values { term(value) >= 0 }
   claim values.sum(term) >= term(values[a]) + term(values[b])
-
-  sum_without(values, a, term)
-  sum_without(values.without(a), b, term)
 }
 
 proof fn same_homes<Item: Owned + Key>(
@@ -127,27 +124,6 @@ proof fn same_overlap<Item: Owned + Key>(items: [Item], group_of: Map<Item, Size
   if items.size > 0 { same_overlap(items[..items.size - 1], group_of) }
 }
 
-// Two piles can't both have two thirds of what their sorter sorted of a group.
-proof fn only_one_matches<Item: Owned + Key>(
-  piles: [Pile<Item>],
-  group: Size,
-  group_of: Map<Item, Size>,
-) {
-  claim every a in 0..piles.size {
-    every b in 0..a {
-      not (is_match(piles, a, group, group_of) and is_match(piles, b, group, group_of))
-    }
-  }
-
-  prove every a in 0..piles.size {
-    every b in 0..a {
-      not (is_match(piles, a, group, group_of) and is_match(piles, b, group, group_of))
-    }
-  } by {
-    two_terms(piles, a, b, pile => overlap(pile, group, group_of))
-  }
-}
-
 proof fn same_names<Item: Owned + Key>(
   sorting: NamedSorting<Item>,
   given: Map<Size, Text>,
@@ -168,11 +144,15 @@ proof fn same_names<Item: Owned + Key>(
 
   prove piles.sum(pile => overlap(pile, number, group_of))
     == piles.sum(pile => shared_items(pile, groups[number]))
-  prove every at, pile in piles {
-    is_match(piles, at, number, group_of) == suggests(pile, piles, groups[number])
-  }
 
-  only_one_matches(piles, number, group_of)
+  // Two piles can't both have two thirds of the group, so no name for it was overwritten.
+  prove every a in 0..piles.size {
+    every b in 0..a {
+      not (is_match(piles, a, number, group_of) and is_match(piles, b, number, group_of))
+    }
+  } by {
+    two_terms(piles, a, b, pile => overlap(pile, number, group_of))
+  }
 }
 
 proof fn same_keys(headings: [Heading], alike: [MapEntry<Text, List<Text>>]) {
