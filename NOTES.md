@@ -15,6 +15,7 @@
 9. The groups obey every demand. Demands on sorted items are refused only if no grouping could obey them.
 10. A demand isn't a vote. Disagreements and all tallies count the sortings alone.
 11. A suggested heading's number is exactly how many sorters gave that name to a pile that matches the group.
+12. If the groups for a limit alone obey my other demands, or would once one item is moved, adding those demands gives groups at least as good as those. With no limit, that goes for the usual groups.
 
 ## Other rules
 - Items are compared exactly, so "Fig" and "fig" are two items.

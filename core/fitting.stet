@@ -35,6 +35,25 @@ pub fn best_grouping(hands: [Hand], rules: Rules, usual: Candidate) -> Candidate
   }
 
   if rules.allow(usual.grouping) { return usual }
+  found = searched(hands, rules, usual)
+  if rules.ties.is_empty() and rules.apart.is_empty() { return found }
+
+  // One more rule can send the search down another path, to groups that are far worse. So those for
+  // the limit alone compete too.
+  limited = searched(hands, Rules { max_groups: rules.max_groups }, usual)
+  rival = if rules.allow(limited.grouping) {
+    limited
+  } else {
+    scored(hands, mended(Panel(hands, usual.grouping.size), rules, limited.grouping))
+  }
+
+  if not rules.allow(rival.grouping) { panic("every step of the search keeps to the rules") }
+  if rival.disagreements < found.disagreements { rival } else { found }
+}
+
+// Searches under all of the rules at once.
+fn searched(hands: [Hand], rules: Rules, usual: Candidate) -> Candidate {
+  if rules.allow(usual.grouping) { return usual }
 
   panel = Panel(hands, usual.grouping.size)
   rival = best_sorting(hands, rules)
@@ -101,8 +120,24 @@ fn common_parts(fitted: [Size?], usual: [Size?], tied: [Size?]) -> Grouping {
   tied.map(root => root.map(item => parts.get_or_insert((fitted[item], usual[item]), parts.size)))
 }
 
-// Settles each start, and then shakes the best outcome. Each pile of `bundling` moves as one, so
-// each tie has to be within a pile, and no pile can have two items that are kept apart.
+// A panel and rules in which each item stands for a bundle of the study's items.
+type Bundles { members: List<List<Size>>, bundle_of: List<Size>, panel: Panel, rules: Rules }
+
+// Each pile of `bundling` moves as one, so each tie has to be within a pile, and no pile can have
+// two items that are kept apart.
+fn Bundles.new(panel: Panel, rules: Rules, bundling: [Size?]) -> Bundles {
+  members = grouping.piles(bundling)
+  bundle_of = grouping.renumbered(bundling).map(place => place else panic("each item is bundled"))
+  apart = rules.apart.map(item => bundle_of[item]).sorted()
+  Bundles {
+    panel: panel.bundled(members),
+    rules: Rules { max_groups: rules.max_groups, apart },
+    members,
+    bundle_of,
+  }
+}
+
+// Settles each start, and then shakes the best outcome. Each pile of `bundling` moves as one.
 fn explore(
   panel: Panel,
   rules: Rules,
@@ -112,15 +147,11 @@ fn explore(
 ) -> Grouping {
   claim result.size == bundling.size
 
-  bundles = grouping.piles(bundling)
-  bundle_of = grouping.renumbered(bundling).map(place => place else panic("each item is bundled"))
-  bundled = panel.bundled(bundles)
-  apart = rules.apart.map(item => bundle_of[item]).sorted()
-
+  bundles = Bundles(panel, rules, bundling)
   var best: Board? = none
   for start in starts {
-    var board = Board(bundled, Rules { max_groups: rules.max_groups, apart })
-    pack(edit board, bundles.map(members => start[members[0]]))
+    var board = Board(bundles.panel, bundles.rules)
+    pack(edit board, bundles.members.map(members => start[members[0]]))
     descent.settle(edit board, half)
     if best is some(leader) and leader.inside.merit(half) >= board.inside.merit(half) { continue }
     best = board
@@ -129,19 +160,60 @@ fn explore(
   var board = best else panic("there's a start")
   shaking.shake(edit board, half, seed)
   descent.settle(edit board, half)
-  bundle_of.map(bundle => board.group_of[bundle])
+  bundles.bundle_of.map(bundle => board.group_of[bundle])
+}
+
+// Makes groups that are within the limit obey the other rules too. If moving one item would do
+// that, the result is at least as good as the best such move.
+fn mended(panel: Panel, rules: Rules, limited: [Size?]) -> Grouping {
+  claim result.size == panel.item_count
+
+  bundles = Bundles(panel, rules, rules.tied(panel.item_count))
+  unbroken = bundles.members.map(members => {
+    home = limited[members[0]]
+    if members.all(item => limited[item] == home) { home } else { none }
+  })
+
+  // Of two items that have to part, either may be the one to leave.
+  apart = bundles.rules.apart
+  first_stays = refilled(bundles, first_of_each_pile(unbroken, apart))
+  last_stays = refilled(bundles, first_of_each_pile(unbroken, apart.reversed()))
+  board = if last_stays.inside.merit(half) > first_stays.inside.merit(half) {
+    last_stays
+  } else {
+    first_stays
+  }
+
+  bundles.bundle_of.map(bundle => board.group_of[bundle])
+}
+
+// Settles a start that obeys the rules. What it omits is placed before anything else can move.
+fn refilled(bundles: Bundles, start: [Size?]) -> Board {
+  var board = Board.arranged(bundles.panel, start, bundles.rules)
+  for item, place in start {
+    if place is none { _ = descent.rehome(edit board, [item], half) }
+  }
+
+  descent.settle(edit board, half)
+  board
 }
 
 // Puts each pile of a start where it fits best, so that the start needn't obey the rules. The
 // largest go first, since they cost most to join. Of a pile's items that are kept apart, only the
 // first goes.
-fn pack(edit board: Board, take start: Grouping) {
+fn pack(edit board: Board, start: Grouping) {
+  piles = grouping.piles(first_of_each_pile(start, board.rules.apart))
+  for pile in piles.sorted_by(pile => -board.panel.weight_of(pile)) {
+    _ = descent.rehome(edit board, pile, half)
+  }
+}
+
+// Omits each of these items that shares a pile with an earlier one.
+fn first_of_each_pile(take start: Grouping, items: [Size]) -> Grouping {
   var kept_piles = Set<Size?>()
-  for item in board.rules.apart {
+  for item in items {
     if not kept_piles.add(start[item]) { start[item] = none }
   }
 
-  for pile in grouping.piles(start).sorted_by(pile => -board.panel.weight_of(pile)) {
-    _ = descent.rehome(edit board, pile, half)
-  }
+  start
 }
