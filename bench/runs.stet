@@ -1,0 +1,39 @@
+// Fails if clustering runs with small piles are slow to combine. test/runs.sh runs it.
+
+import consensus { Consensus, Sorting }
+
+fn run(number: Int, item_count: Size, label_of: fn(Int) -> Int) -> Sorting<Int> {
+  consensus.from_labels("run {number}", List.filled_by(item_count, item => (item, label_of(item))))
+}
+
+// Each run cuts a line into segments of one length, with its cuts shifted by so many items.
+fn segments(item_count: Size, length: Int, shifts: [Int]) -> List<Sorting<Int>> {
+  List.filled_by(shifts.size, at => run(at, item_count, item => (item + shifts[at]) / length))
+}
+
+fn timed(title: Str, limit: Duration, runs: [Sorting<Int>]) -> Consensus<Int> {
+  start = Clock.monotonic()
+  found = consensus.combine(runs)
+  elapsed = Clock.monotonic() - start
+  Console.print("{title}: {elapsed}")
+  if elapsed >= limit {
+    panic("{title} took {elapsed}, and should take under {limit}")
+  }
+
+  found
+}
+
+fn find_first_run(title: Str, limit: Duration, runs: [Sorting<Int>], disagreements: Int) {
+  found = timed(title, limit, runs)
+  if found.groups != runs[0].piles or found.disagreements != disagreements {
+    panic("{title} should give the first run's piles, with {disagreements} disagreements")
+  }
+}
+
+fn main() {
+  find_first_run("a chain of three runs", 5s, segments(100_000, 5, [0, 0, 3]), 239_994)
+
+  shifts = [0, 1, 2, 2, 3, 4, 4, 4, 4, 5, 6, 6, 6, 7, 7, 8, 8, 8, 9, 9]
+  found = timed("a chain of twenty runs", 15s, segments(50_000, 10, shifts))
+  if found.disagreements > 3_000_000 { panic("{found.disagreements} disagreements are too many") }
+}
