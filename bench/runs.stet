@@ -1,6 +1,7 @@
 // Fails if clustering runs with small piles are slow to combine. test/runs.sh runs it.
 
 import consensus { Consensus, Sorting }
+import random
 
 fn run(number: Int, item_count: Size, label_of: fn(Int) -> Int) -> Sorting<Int> {
   consensus.from_labels("run {number}", List.filled_by(item_count, item => (item, label_of(item))))
@@ -30,10 +31,40 @@ fn find_first_run(title: Str, limit: Duration, runs: [Sorting<Int>], disagreemen
   }
 }
 
+// Numbers the items forward, backward or at random, so that no order of visiting them suits all.
+fn renumbered(runs: [Sorting<Int>], item_count: Size, edit rng: random.Rng) -> List<Sorting<Int>> {
+  var numbers = List.filled_by(item_count, item => item)
+  if rng.chance(0.5) { numbers.reverse() }
+  if rng.chance(0.4) { rng.shuffle(edit numbers) }
+  runs.map(each => Sorting {
+    ..each,
+    piles: each.piles.map(pile => pile.map(item => numbers[item])),
+  })
+}
+
+// However a line is cut, 30,000 items should be as quick as 100,000 are for three runs.
+fn drawn_chains() {
+  var rng = random.new(1)
+  for length in 4..=8 {
+    for shift in 1..length {
+      others = List.filled_by(3 + rng.below(4), _ => rng.below(length))
+      for shifts in [[0, 0, shift].list(), others] {
+        var runs = segments(30_000, length, shifts)
+        if rng.chance(0.2) {
+          runs += [run(-1, 30_000, _ => 0), run(-2, 30_000, item => item / length)]
+        }
+
+        _ = timed("segments of {length}, {shifts}", 5s, renumbered(runs, 30_000, edit rng))
+      }
+    }
+  }
+}
+
 fn main() {
   find_first_run("a chain of three runs", 5s, segments(100_000, 5, [0, 0, 3]), 239_994)
 
   shifts = [0, 1, 2, 2, 3, 4, 4, 4, 4, 5, 6, 6, 6, 7, 7, 8, 8, 8, 9, 9]
   found = timed("a chain of twenty runs", 15s, segments(50_000, 10, shifts))
   if found.disagreements > 3_000_000 { panic("{found.disagreements} disagreements are too many") }
+  drawn_chains()
 }
