@@ -51,7 +51,7 @@ fn drawn_chains() {
       for shifts in [[0, 0, shift].list(), others] {
         var runs = segments(30_000, length, shifts)
         if rng.chance(0.2) {
-          runs += [run(-1, 30_000, _ => 0), run(-2, 30_000, item => item / length)]
+          runs += [run(-1, 30_000, item => item / 2_000), run(-2, 30_000, item => item / length)]
         }
 
         _ = timed("segments of {length}, {shifts}", 5s, renumbered(runs, 30_000, edit rng))

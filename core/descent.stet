@@ -7,6 +7,10 @@
 import graph
 import ./board { Board, Link }
 import ./grouping
+import ./neighbors { Neighbors }
+
+// Most boards settle within this many passes, and then it doesn't pay to look up neighbors.
+const plain_passes = 20
 
 // Afterward every item is on the board, and it wouldn't help to move one or to merge two groups.
 pub fn settle(edit board: Board, percent: Int) {
@@ -29,13 +33,32 @@ pub fn settle_items(
   percent: Int,
   max_passes: Int = Int.max_value(),
 ) {
-  for _ in 0..max_passes {
-    var has_moved = false
-    for item in items {
-      if rehome(edit board, [item], percent) { has_moved = true }
-    }
+  for pass in 0..max_passes {
+    moved = sweep(edit board, items, percent)
+    if moved.is_empty() { return }
+    if pass >= plain_passes { follow(edit board, items, moved, percent) }
+  }
+}
 
-    if not has_moved { return }
+// Moves each of these items to its best group, and returns those that weren't there already.
+fn sweep(edit board: Board, items: [Size], percent: Int) -> List<Size> {
+  var moved = List<Size>()
+  for item in items {
+    if rehome(edit board, [item], percent) { moved.push(item) }
+  }
+
+  moved
+}
+
+// Where small piles overlap in a chain, each move may only set off the next, and a pass over all of
+// the items for each would take minutes. So this sweeps just those that are near the latest moves.
+// The next full pass finds any that it misses.
+fn follow(edit board: Board, items: [Size], first_moved: [Size], percent: Int) {
+  neighbors = Neighbors(board.panel, items)
+  var moved = copy first_moved
+  while not moved.is_empty() {
+    // A move changes two groups, and so affects their members and whatever would join those.
+    moved = sweep(edit board, neighbors.around(neighbors.around(moved)), percent)
   }
 }
 

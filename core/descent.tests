@@ -35,6 +35,11 @@ test "parts of a group that nobody compared are split" {
   expect settled([[0, 0, none, none], [none, none, 0, 0]], [0, 0, 0, 0]) == [[0, 1], [2, 3]]
 }
 
+test "a chain in which each move sets off the next is settled to its end" {
+  sortings = [0, 0, 3].map(shift => Grouping.filled_by(500, item => (item + shift) / 5))
+  expect settled(sortings, sortings[2]) == grouping.piles(sortings[0])
+}
+
 test "under a limit, an item joins the group that costs least, even one that it was never with" {
   sortings: List<Grouping> = [[0, 0, 0, 1, 2], [0, 0, 0, 1, 2], [0, 0, 0, 1, 0]]
   expect settled(sortings, [0, 0, 0, 1, none], rules: Rules { max_groups: 2 })
