@@ -60,6 +60,12 @@ fn drawn_chains() {
   }
 }
 
+// Nineteen runs make piles of four, and the first has one more item. The last makes large piles.
+fn one_extra(large_size: Int) -> List<Sorting<Int>> {
+  fine = List.filled_by(19, at => run(at, 100_000 + Int(at == 0), item => item % 100_000 / 4))
+  fine + [run(19, 100_000, item => item / large_size)]
+}
+
 fn main() {
   find_first_run("a chain of three runs", 5s, segments(100_000, 5, [0, 0, 3]), 239_994)
 
@@ -67,4 +73,14 @@ fn main() {
   found = timed("a chain of twenty runs", 15s, segments(50_000, 10, shifts))
   if found.disagreements > 3_000_000 { panic("{found.disagreements} disagreements are too many") }
   drawn_chains()
+
+  one_short = [
+    run(0, 100_000, item => item / 4),
+    run(1, 99_999, item => item / 4),
+    run(2, 100_000, _ => 0),
+  ]
+
+  find_first_run("a large pile and an omitted item", 5s, one_short, 4_999_800_000)
+  find_first_run("a large pile and an extra item", 10s, one_extra(100_000), 4_999_800_000)
+  find_first_run("five large piles and an extra item", 10s, one_extra(20_000), 999_800_000)
 }
