@@ -66,6 +66,34 @@ fn one_extra(large_size: Int) -> List<Sorting<Int>> {
   fine + [run(19, 100_000, item => item / large_size)]
 }
 
+// However a few items come to be missing from some runs, large piles should stay cheap.
+fn drawn_omissions() {
+  var rng = random.new(2)
+  for (run_count, loose_count) in [(3, 1), (4, 1), (5, 2), (8, 3), (20, 1)] {
+    for rare_count in [1, 10, 100] {
+      large_size = if rng.chance(0.5) { 50_000 } else { 20_000 }
+      runs = List.filled_by(run_count, at => {
+        run(at, 50_000, item => item / (if at < loose_count { large_size } else { 4 }))
+      })
+
+      gapped = with_rare_items(runs, List.filled_by(rare_count, _ => rng.below(50_000)), edit rng)
+      _ = timed("{loose_count} loose of {run_count} runs, {rare_count} rare items", 5s, gapped)
+    }
+  }
+}
+
+// Omits each of these items from one or more of the runs, but not from all.
+fn with_rare_items(runs: [Sorting<Int>], items: [Int], edit rng: random.Rng) -> List<Sorting<Int>> {
+  var gapped = copy runs
+  for item in items {
+    for at in rng.sample(List.filled_by(runs.size, at => at), 1 + rng.below(runs.size - 1)) {
+      for edit pile in gapped[at].piles { pile.retain(other => other != item) }
+    }
+  }
+
+  gapped
+}
+
 fn main() {
   find_first_run("a chain of three runs", 5s, segments(100_000, 5, [0, 0, 3]), 239_994)
 
@@ -83,4 +111,5 @@ fn main() {
   find_first_run("a large pile and an omitted item", 5s, one_short, 4_999_800_000)
   find_first_run("a large pile and an extra item", 10s, one_extra(100_000), 4_999_800_000)
   find_first_run("five large piles and an extra item", 10s, one_extra(20_000), 999_800_000)
+  drawn_omissions()
 }
