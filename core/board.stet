@@ -3,6 +3,7 @@
 // A table of all pairs would grow with the square of the items. The board keeps how many items each
 // pile shares with each group instead, which gives the same tallies.
 
+import ./absences { Absences }
 import ./grouping { Grouping }
 import ./panel { Panel }
 import ./rules { Rules }
@@ -27,6 +28,7 @@ pub type Board {
   // that has been used.
   included: List<u32>,
 
+  absences: Absences,
   vacancy: Size,              // Where the last empty group was found.
   scratch: List<Int>,         // By group, and all zeros between calls.
   block_included: List<Int>,  // By sorting, and all zeros between calls.
@@ -50,6 +52,7 @@ pub fn Board.new(panel: Panel, take rules: Rules = Rules {}) -> Board {
     is_apart,
     overlaps: List.filled(panel.pile_count, Map<Size, Int>()),
     included: [],
+    absences: Absences(group_count),
     vacancy: 0,
     scratch: List.filled(group_count, 0),
     block_included: List.filled(panel.sorting_count, 0),
@@ -84,6 +87,7 @@ pub fn Board.place(edit self, item: Size, group: Size) {
   }
 
   @sizes[group] += 1
+  @count_absences(item, group, 1)
   @group_of[item] = group
   if @is_apart[item] { @keepers[group] = item }
 }
@@ -102,9 +106,18 @@ pub fn Board.lift(edit self, item: Size) {
   }
 
   @sizes[group] -= 1
+  @count_absences(item, group, -1)
 
   // While items are put back one at a time, another may already have taken its place.
   if @keepers[group] == item { @keepers[group] = none }
+}
+
+// An item that's in no sorting adds to no tally, so it's left out.
+fn Board.count_absences(edit self, item: Size, group: Size, sign: Int) {
+  votes = @panel.votes_on(item).size
+  if votes == 0 { return }
+  members = @panel.weights[item]
+  @absences.add(group, sign * members, sign * (members * @panel.sorting_count - votes))
 }
 
 // Whether a block has an item that's kept apart, which bars it from each group that has a keeper.
@@ -126,15 +139,22 @@ pub fn Board.vacant_group(edit self) -> Size? {
 // group that holds some of the block would pair those with themselves, so lift them or ignore it.
 //
 // It may leave out a link that doesn't reach `percent`. That spares it from visiting every group in
-// the odd pile that spans more than `wide` of them, such as one that has everything.
+// the odd pile that spans more than `wide` of them, such as one that has everything. A group
+// that shares no other pile with the block can only reach it if its members were often omitted, so
+// it visits just those groups instead.
 pub fn Board.links(edit self, block: [Size], percent: Int = 0, wide: Size = 64) -> List<Link> {
   var links = List<Link>(), voters = List<Size>(), skipped = List<Size>()
+  var lowest_level: Size? = none
+  voters.reserve(min(block.sum(item => @panel.votes_on(item).size), @panel.sorting_count))
   for item in block {
     var skips = 0
     for vote in @panel.votes_on(item) {
       if @block_included[vote.sorting] == 0 { voters.push(vote.sorting) }
       @block_included[vote.sorting] += 1
-      if @overlaps[vote.pile].size > wide and @can_skip(item, skips + 1, percent) {
+      if @overlaps[vote.pile].size > wide
+          and @level_to_reach(item, skips + 1, percent) is some(level)
+          and @absences.from_level(level).sum(groups => groups.size) < @overlaps[vote.pile].size {
+        lowest_level = min(level, lowest_level else level)
         skipped.push(vote.pile)
         skips += 1
         continue
@@ -148,6 +168,7 @@ pub fn Board.links(edit self, block: [Size], percent: Int = 0, wide: Size = 64) 
   }
 
   for pile in skipped { @add_overlaps(pile, links) }
+  if lowest_level is some(level) { @add_often_omitted(level, skipped, edit links) }
   for edit link in links { link.tally.together = replace(edit @scratch[link.group], 0) }
 
   // Even one member is compared this often, which rules out most links before they're counted.
@@ -176,10 +197,22 @@ pub fn Board.witnesses(self, item: Size, group: Size) -> Int {
   @panel.votes_on(item).count(vote => included[vote.sorting] > 0)
 }
 
-// Whether a pair with this item falls short of `percent`, if it only shared so many piles. A group
-// can't reach the percentage unless one of its pairs does, so one of the other piles will find it.
-fn Board.can_skip(self, item: Size, pile_count: Int, percent: Int) -> Bool {
-  100 * pile_count < percent * @panel.fewest_compared(item)
+// The lowest level of absences at which a group could reach `percent` with an item, if they only
+// shared so many of its piles. It's none if a group that was never omitted could.
+fn Board.level_to_reach(self, item: Size, pile_count: Int, percent: Int) -> Size? {
+  shortfall = percent * @panel.votes_on(item).size - 100 * pile_count
+  if shortfall <= 0 { none } else { shortfall / (percent * @panel.weights[item]) }
+}
+
+// Links the groups from a level of absences up that only these piles would have found.
+fn Board.add_often_omitted(edit self, level: Size, piles: [Size], edit links: List<Link>) {
+  for groups in @absences.from_level(level) {
+    for group in groups {
+      if @scratch[group] > 0 { continue }
+      @scratch[group] = piles.sum(pile => @overlaps[pile].get(group) else 0)
+      if @scratch[group] > 0 { links.push(Link { group, tally: Tally {} }) }
+    }
+  }
 }
 
 // Adds a pile's overlaps to the scratch counts of these links, going through whichever are fewer.

@@ -1,3 +1,4 @@
+import random
 import ./hand { hands_of }
 
 const item_count = 5
@@ -86,4 +87,29 @@ test "a bundle has the links of its members, whatever piles are skipped" (
   expected = plain.links([0, 3]).filter(link => link.tally.reaches(percent))
   found = board.links([0], percent, wide: each(0, 64)).filter(link => link.tally.reaches(percent))
   expect found.sorted_by(link => link.group) == expected.sorted_by(link => link.group)
+}
+
+// This has enough groups that it often pays to look among just those that were omitted.
+test "nor does skipping lose a link where a few items were omitted, as they and others move" {
+  var rng = random.new(each(0..200))
+  var sortings = List.filled_by(2 + rng.below(5), _ => {
+    pile_count = 1 + rng.below(2) * 20
+    Grouping.filled_by(24, _ => rng.below(pile_count))
+  })
+
+  for _ in 0..rng.below(12) { sortings[rng.below(sortings.size)][rng.below(6)] = none }
+  bundles = grouping.piles(Grouping.filled_by(24, item => item - Int(item == 1 or item == 9)))
+  panel = Panel(hands_of(sortings), 24).bundled(bundles)
+  percent = 50 + 5 * rng.below(2) * rng.below(11)
+  var board = Board.arranged(panel, Grouping.filled_by(bundles.size, item => item))
+  for _ in 0..20 {
+    block = rng.sample(List<Size>.filled_by(bundles.size, item => item), 1 + rng.below(2))
+    for item in block { board.lift(item) }
+    all = board.links(block)
+    kept = board.links(block, percent, wide: 0)
+    expect kept.all(link => all.has(link))
+      and Set.of(kept.map(link => link.group)).size == kept.size
+    expect all.all(link => kept.has(link) or not link.tally.reaches(percent))
+    for item in block { board.place(item, rng.below(bundles.size)) }
+  }
 }
