@@ -29,6 +29,8 @@
 - An item that's a group by itself is firm if it had a pile to itself `firm_percent` of the time, and doesn't drift, as the next rule defines that. One that was never compared wavers, and has no second home.
 - A group's one largest firm set is a core. Any other is a core unless it drifts as a whole, by being with some other group of at least its size more than 100 − `firm_percent` percent of the time.
 - Camps are sought by joining the most alike sorters first. The last two parts to be joined have to disagree with each other at most three quarters as often as with everyone else. Those that a camp leaves behind are tried again without it.
+- Parts that disagree more than that may still lead to a faint camp, if they dispute the consensus on the same pairs more often than they do with everyone else, by a twentieth of how often they disagree with everyone else. Any sorter who holds their view may then be a member.
+- A faint camp has to meet the rules below, and more. Each member is at least six moved items nearer to its groups than to the consensus, and differs from them in at most a quarter of their items. The members' savings, less one each, exceed twice the moves between the two by over ten. And at least as many sorters hold the consensus against it, as a camp's member would, as are two or more moves nearer to it.
 - Each member of a camp disputes fewer pairs with its groups than with the consensus, and is at least two moved items nearer to them. That saving also has to be over half of the moves between the two groupings, on the member's own items. The members' savings, less one each, have to exceed all of the moves between the two. Moves are the fewest items that have to change piles, of those that both include.
 - A camp also has to differ in the same way from the view of the most alike majority, if most sorters side with that, apart from bystanders. To side with it is to go over halfway to it from the consensus, give or take one misplaced item, and to differ from it in at most a third of one's items. In that view, items that the majority omitted go where the rest put them.
 - If the only camp is exactly half of the sorters, apart from bystanders, the other half is held against it in place of the consensus, and may be a camp too.

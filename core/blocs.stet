@@ -15,6 +15,15 @@ pub fn Discord.between(a: Hand, b: Hand) -> Discord {
   }
 }
 
+// Between a sorting and a grouping that has every item.
+pub fn Discord.against(hand: Hand, whole: [Size?]) -> Discord {
+  size = hand.items.size
+  Discord { disputed: hand.disagreements(whole), compared: size * (size - 1) / 2 }
+}
+
+// Some pair has to have been compared.
+pub fn Discord.rate(self) -> F64 { F64(@disputed) / F64(@compared) }
+
 fn Discord.plus(self, other: Discord) -> Discord {
   Discord { disputed: @disputed + other.disputed, compared: @compared + other.compared }
 }
@@ -84,7 +93,7 @@ fn gaps_between(hands: [Hand], alike: [List<Size>]) -> List<List<Discord>> {
   gaps
 }
 
-fn total(row: [Discord]) -> Discord {
+pub fn total(row: [Discord]) -> Discord {
   Discord { disputed: row.sum(gap => gap.disputed), compared: row.sum(gap => gap.compared) }
 }
 

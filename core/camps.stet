@@ -4,7 +4,7 @@
 // sortings shorter to describe, where each is described by the items that it moves from a view.
 
 import ./allies
-import ./blocs { Bloc }
+import ./blocs { Bloc, Discord }
 import ./grouping { Grouping, disputed_pairs, is_complete, total_disputed }
 import ./hand { Hand, sortings_of }
 import ./search
@@ -39,12 +39,24 @@ pub fn find(hands: [Hand], consensus: [Size?], min_percent: Int) -> List<Camp> {
   var opposed: List<Grouping> = [consensus]
   if majority_view(tree, hands, consensus) is some(view) { opposed.push(view) }
 
+  dissent = hands.map(hand => Discord.against(hand, consensus))
+
   // Those who are left in a bloc once it has given up a camp may hold another.
   var found = List<Camp>(), taken = Set<Size>(), waiting: List<Size> = [tree.size - 1]
   while waiting.pop() is some(at) {
     rest = tree[at].members.filter(s => not taken.has(s))
-    is_promising = stands_apart(tree[at]) and circles.largest_among(rest).size >= min_size
-    if is_promising and camp_among(rest, hands, opposed, min_size) is some(camp) {
+    is_distinct = stands_apart(tree[at])
+    is_promising = (is_distinct or dissents_alike(tree[at], tree, dissent))
+      and circles.largest_among(rest).size >= min_size
+    outcome = if not is_promising {
+      none
+    } else if is_distinct {
+      camp_among(rest, hands, opposed, min_size)
+    } else {
+      camp_around(rest, taken, hands, opposed, min_size)
+    }
+
+    if outcome is some(camp) {
       taken.extend(camp.members)
       found.push(camp)
       waiting.push(at)
@@ -101,6 +113,39 @@ fn camp_among(candidates: [Size], hands: [Hand], opposed: [Grouping], min_size: 
   if is_worth_describing(camp.view, loyal, opposed) { camp } else { none }
 }
 
+// Finds a camp from a bloc that doesn't stand apart. Slips hide such a camp from the tree, so
+// anyone who isn't taken may be a member. Chance makes many such blocs, so the case has to be a
+// plain one.
+fn camp_around(
+  bloc: [Size],
+  taken: Set<Size>,
+  hands: [Hand],
+  opposed: [Grouping],
+  min_size: Int,
+) -> Camp? {
+  proved require min_size >= 2
+
+  rough = rough_view_of(bloc.map(s => hands[s]))
+  candidates = List<Size>.filled_by(hands.size, s => s).filter(s => {
+    not taken.has(s) and Stance.of(hands[s], rough, opposed[0]).holds_view()
+  })
+
+  camp = try camp_among(candidates, hands, opposed, min_size)
+  if opposed.all(other => is_plain(camp, hands, other)) { camp } else { none }
+}
+
+// Whether each member is near the view and saves several moves, and they pay for it well over
+// twice. Enough sorters also have to hold the other grouping against it, since any coarse view is
+// nearer to everyone than a consensus that slips have broken up. The numbers were chosen on made-up
+// studies, where looser ones gave more false camps.
+fn is_plain(camp: Camp, hands: [Hand], other: [Size?]) -> Bool {
+  savings = hands.map(hand => moves_saved(hand, camp.view, other))
+  opponents = hands.count(hand => Stance.of(hand, other, camp.view).holds_view())
+  camp.members.all(s => savings[s] >= 5 and 4 * hands[s].moves_to(camp.view) <= hands[s].items.size)
+    and camp.members.sum(s => savings[s]) > 2 * Hand(camp.view).moves_to(other) + 10
+    and opponents >= savings.count(saved => saved > 0)
+}
+
 fn is_majority(members: [Size], hands: [Hand]) -> Bool { 2 * members.size > hands.size }
 
 // Whether its halves disagree with each other at most three quarters as often as with the rest.
@@ -108,6 +153,27 @@ fn stands_apart(bloc: Bloc) -> Bool {
   inner = i128(bloc.inner.disputed) * bloc.outer.compared
   outer = i128(bloc.outer.disputed) * bloc.inner.compared
   outer > 0 and 4 * inner <= 3 * outer
+}
+
+// Whether its halves share more of their dissent with each other than with the rest, by a twentieth
+// of the pairs that it disputes with the rest. Slips add to disagreement within a bloc as much as
+// without, so they can keep it from standing apart, but sorters seldom share them.
+fn dissents_alike(bloc: Bloc, tree: [Bloc], dissent: [Discord]) -> Bool {
+  [a, b] = bloc.halves else return false
+  if bloc.inner.compared == 0 or bloc.outer.disputed == 0 { return false }
+  members = Set.of(bloc.members)
+  rest = List<Size>.filled_by(dissent.size, s => s).filter(s => not members.has(s))
+  within = shared_dissent(tree[a].members, tree[b].members, bloc.inner, dissent)
+  without = shared_dissent(bloc.members, rest, bloc.outer, dissent)
+  20.0 * (within - without) >= bloc.outer.rate()
+}
+
+// How often one of these sorters and one of those both dispute a pair with the consensus. They
+// disagree just where only one of them does. With omissions, this is an estimate.
+fn shared_dissent(these: [Size], those: [Size], between: Discord, dissent: [Discord]) -> F64 {
+  ours = blocs.total(these.map(s => dissent[s]))
+  theirs = blocs.total(those.map(s => dissent[s]))
+  (ours.rate() + theirs.rate() - between.rate()) / 2.0
 }
 
 // A view costs its own moves to describe, and its members have to save more than that.

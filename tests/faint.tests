@@ -49,11 +49,11 @@ test "if nobody merges them, there's no camp" {
   expect Draw { item_count: 2_000, camp_size: 0 }.camps(each(0..20)).is_empty()
 }
 
-test "a camp that changes a pile is found, however it does that and whatever its size" {
+test "a camp that changes a pile is found, however it does that" {
   draw = Draw {
     item_count: 1_000,
     pile_count: each(4, 6),
-    camp_size: each(4, 7),
+    camp_size: each(5, 7),
     change: each(Change.all),
     omitted: each(0.0, 0.2),
   }

@@ -41,6 +41,11 @@ test "a camp is one whole side, however many piles each side makes" (sides: [Sid
   for camp in camps_of(study_of(sides, seed)) { expect everyone.has(camp) }
 }
 
+test "unrelated sides aren't one camp, though both are nearer to one's view than to the consensus" {
+  sides = [(2, 2), (1, 2), (4, 3), (1, 2)].map(((size, pile_count)) => Side { size, pile_count })
+  expect camps_of(study_of(sides, 4)).has(sorters(0, 2))
+}
+
 test "each side of two or more is a camp, unless the consensus or a majority follows it" (
   sides: [Side; 4],
   seed: Int,
