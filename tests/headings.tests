@@ -113,6 +113,16 @@ test "capitals and spaces needn't be ASCII, and accents and inner spaces still c
   expect suggested(["Ice cream=a", "Icecream=a"]) == ["a: Ice cream 1, Icecream 1"]
 }
 
+test "characters that can't be seen are spaces at a name's ends" {
+  rows = ["Fruit=ab", "\u{feff}Fruit=ab", "Fruit\u{200b}=ab", "\u{200b}=ab", " \u{200b} =ab"]
+  expect suggested(rows) == ["ab: Fruit 3"]
+}
+
+test "the two ways to type an accent are one spelling" {
+  rows = ["Caf\u{e9}=ab"].repeat(3) + ["Cafe\u{301}=ab"].repeat(2) + ["caf\u{e9}=ab"].repeat(4)
+  expect suggested(rows) == ["ab: Caf\u{e9} 9"]
+}
+
 test "an item that's in no group counts toward its pile's size" {
   found = combine(study(["ab|cd"]))
   expect described(found, named_study(["Fruit=abx|Veg=cdyz"])) == ["ab: Fruit 1", "cd:"]
