@@ -118,9 +118,18 @@ test "characters that can't be seen are spaces at a name's ends" {
   expect suggested(rows) == ["ab: Fruit 3"]
 }
 
+test "inside a name they still count, and so do the ones that join letters" {
+  expect suggested(["ab=a", "a\u{200b}b=a", "ab\u{200d}=a"])
+    == ["a: ab 1, ab\u{200d} 1, a\u{200b}b 1"]
+}
+
 test "the two ways to type an accent are one spelling" {
   rows = ["Caf\u{e9}=ab"].repeat(3) + ["Cafe\u{301}=ab"].repeat(2) + ["caf\u{e9}=ab"].repeat(4)
   expect suggested(rows) == ["ab: Caf\u{e9} 9"]
+}
+
+test "spellings that tie go by how they're shown" {
+  expect suggested(["\u{c9}t\u{e9}=a", "e\u{301}t\u{e9}=a"]) == ["a: e\u{301}t\u{e9} 2"]
 }
 
 test "an item that's in no group counts toward its pile's size" {
@@ -138,12 +147,31 @@ test "a repeated sorter or item is refused, and not counted twice" {
 
 const names: List<Text> = ["", "  ", "Fruit", "fruit", " fruit", "FRUIT ", "Veg", "veg", "misc"]
 
+// These are spelled in three ways and typed in six, and the last is another name.
+const accented: List<Text> = [
+  "Caf\u{e9}",
+  "Cafe\u{301}",
+  "caf\u{e9}",
+  "cafe\u{301}",
+  "CAf\u{e9}",
+  "CAfe\u{301}",
+  "Ca\u{200b}f\u{e9}",
+]
+
 fn named_at_random(sortings: [Sorting<Int>], seed: Int) -> List<NamedSorting<Int>> {
   var rng = random.stream(seed, 1)
+  choices = if rng.chance(0.5) { names } else { accented }
   sortings.map(sorting => {
-    piles = sorting.piles.map(items => Pile { name: names[rng.below(names.size)], items })
+    piles = sorting.piles.map(items => {
+      Pile { name: padding(edit rng) + choices[rng.below(choices.size)] + padding(edit rng), items }
+    })
+
     NamedSorting { sorter: sorting.sorter, piles }
   })
+}
+
+fn padding(edit rng: random.Rng) -> Text {
+  rng.sample(model.spaces, rng.below(2) * rng.below(4)).map(space => "{space}").join("")
 }
 
 fn shuffled(take sortings: List<NamedSorting<Int>>, seed: Int) -> List<NamedSorting<Int>> {

@@ -140,21 +140,46 @@ pub fn moves(a: [List<Int>], b: [List<Int>]) -> Int {
   shared - (most.values().max() else 0)
 }
 
-// A group's suggested headings. The names have to be ASCII.
+// A group's suggested headings. The names' letters have to be ASCII or é, typed in either way.
 pub fn headings(sortings: [NamedSorting<Int>], group: [Int]) -> List<Heading> {
-  spellings = sortings.flat_map(sorting => matching_names(sorting, group))
-  names = Set.of(spellings.map(spelling => spelling.lower_ascii())).keys()
+  typed = sortings.flat_map(sorting => matching_names(sorting, group))
+  names = Set.of(typed.map(given => name_of(given))).keys()
   found = names.map(name => {
-    alike = spellings.filter(spelling => spelling.lower_ascii() == name)
     Heading {
-      name: alike.sorted_by(a => (-alike.count(b => a == b), a[..]))[0],
+      name: shown(typed.filter(given => name_of(given) == name)),
       sorters: sortings.count(sorting => {
-        matching_names(sorting, group).any(given => given.lower_ascii() == name)
+        matching_names(sorting, group).any(given => name_of(given) == name)
       }),
     }
   })
 
-  found.sorted_by(heading => (-heading.sorters, heading.name.lower_ascii()))
+  found.sorted_by(heading => (-heading.sorters, name_of(heading.name)))
+}
+
+fn spelling_of(typed: Str) -> Text { typed.replace("e\u{301}", "\u{e9}") }
+
+fn name_of(typed: Str) -> Text { spelling_of(typed).lower_ascii() }
+
+// The commonest spelling, as it's most often typed. Ties go to the first in character order.
+fn shown(typed: [Text]) -> Text {
+  usual_ways = typed.map(a => {
+    ways = typed.filter(b => spelling_of(a) == spelling_of(b))
+    (-ways.size, ways.sorted_by(way => (-ways.count(other => other == way), way[..]))[0])
+  })
+
+  usual_ways.sorted()[0].1
+}
+
+pub const spaces = " \t\u{a0}\u{200b}\u{200e}\u{200f}\u{2060}\u{feff}".char_list()
+
+fn without_spaces(name: Str) -> Text {
+  var chars = name.char_list()
+  for _ in 0..2 {
+    while chars.last() is some(last) and spaces.has(last) { _ = chars.pop() }
+    chars.reverse()
+  }
+
+  chars.map(char => "{char}").join("")
 }
 
 fn matching_names(sorting: NamedSorting<Int>, group: [Int]) -> List<Text> {
@@ -164,5 +189,5 @@ fn matching_names(sorting: NamedSorting<Int>, group: [Int]) -> List<Text> {
     not pile.items.is_empty() and 3 * shared >= 2 * max(pile.items.size, sorted)
   })
 
-  matching.map(pile => copy pile.name.trim()).filter(name => name != "")
+  matching.map(pile => without_spaces(pile.name)).filter(name => name != "")
 }
