@@ -1,7 +1,7 @@
 # Notes
 
 ## Open questions
-- Is a heading's commonest spelling counted in its own group, or over the whole study? For now it's among the piles that match the group, so two groups may spell one name differently.
+None.
 
 ## Rules that must always hold
 1. Renaming piles, or giving the sortings, their piles or their items in another order, never changes my result, or whether it's refused. Nor does the order of my demands, or of the items in one. Piles' names decide only the suggested headings, which no order changes either.
@@ -36,6 +36,7 @@
 - If the only camp is exactly half of the sorters, apart from bystanders, the other half is held against it in place of the consensus, and may be a camp too.
 - A bystander omitted the items on which a view differs from the consensus. On their items, the two are at most a tenth as many moves apart as on someone else's.
 - A camp's members are linked by allies. Two sorters are allies if, on the items that both sorted, each disputes fewer pairs with the camp's groups than with the consensus.
-- Names are compared by Unicode's rules. Tabs and no-break spaces are spaces, "Straße" is "STRASSE", and an accented letter may be typed as one character or two. Accents and spaces inside a name still count.
-- Of two names that as many sorters gave, the first in character order comes first, ignoring capitals. Of two equally common spellings, the first in character order is shown, so "Fruit" beats "fruit".
+- Names are compared by Unicode's rules. Tabs and no-break spaces are spaces, and so are U+200B, U+200E, U+200F, U+2060 and U+FEFF. "Straße" is "STRASSE", and an accented letter may be typed as one character or two. Accents and spaces inside a name still count.
+- A heading's commonest spelling is counted among the piles that match its own group, so two groups may spell one name differently. The two ways to type an accented letter are one spelling, which is shown as it's most often typed.
+- Of two names that as many sorters gave, the first in character order comes first, ignoring capitals. Of two equally common spellings, the first in character order is shown, so "Fruit" beats "fruit". For that, an accented letter is one character, however it was typed. Of two equally common ways to type a spelling, the first in character order is shown too.
 - Headings count the sortings that I pass for them, even if those aren't the ones that were combined. An item that's in no group still counts toward its pile's size.

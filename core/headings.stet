@@ -1,6 +1,7 @@
 // Suggests headings for groups, from the names that sorters gave their piles.
 
 import unicode
+import ./spaces
 import ./terms {
   are_counted, are_disjoint, are_ranked, gave, has_key, shared_items, sorters_giving, suggests,
   times_listed,
@@ -99,13 +100,13 @@ fn names_given<Item: Owned + Copy + Key>(
   for at, pile in piles {
     invariant are_given(names, piles, at, group_of)
 
-    name = unicode.trim(pile.name)
+    name = spaces.trim(pile.name)
     if name.is_empty() { continue }
     overlaps = counts(homes[at])
     for group, shared in overlaps {
       invariant every other, given in names {
         any p in 0..=at {
-          is_match(piles, p, other, group_of) and unicode.trim(piles[p].name) == given
+          is_match(piles, p, other, group_of) and spaces.trim(piles[p].name) == given
         }
       }
 
@@ -163,11 +164,23 @@ fn ranked(names: [Text]) -> List<Heading> {
   headings
 }
 
-fn commonest(spellings: [Text]) -> Text {
-  claim spellings.has(result)
+// The commonest spelling of a name, as it's most often typed. A spelling is the same whether its
+// accented letters are typed as one character or two.
+fn commonest(typed: [Text]) -> Text {
+  claim typed.has(result)
 
-  in_order = spellings.sorted()
-  runs = in_order.chunks_by(spelling => spelling[..])
-  longest = runs.max_by(run => run.size) else panic("each name has a spelling")
+  if typed.all(each => each == typed[0]) { return typed[0] }
+  spellings = typed.group_by(each => unicode.nfc(each)).entry_list()
+  best = spellings.min_by(entry => (-entry.value.size, entry.key[..]))
+    else panic("each name has a spelling")
+  most_typed(best.value)
+}
+
+fn most_typed(ways: [Text]) -> Text {
+  claim ways.has(result)
+
+  in_order = ways.sorted()
+  runs = in_order.chunks_by(way => way[..])
+  longest = runs.max_by(run => run.size) else panic("each spelling was typed")
   longest[0]
 }

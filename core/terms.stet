@@ -1,9 +1,10 @@
 // SPEC.md's terms, in the caller's own items and piles. Only claims use these, and they call none
-// of the package's code.
+// of the package's code but `spaces.trim`. What counts as a space is tested, and not proved.
 
 import unicode
 import ./demands { Demands }
 import ./headings { Heading, NamedSorting, Pile }
+import ./spaces
 import ./study { Sorting }
 
 pub spec fn items_in<Item: Exact>(piles: [List<Item>]) -> [Item] { piles.flat_map(pile => pile) }
@@ -87,7 +88,7 @@ pub spec fn shared_items<Item: Owned>(pile: Pile<Item>, group: [Item]) -> Int {
 
 // Whether one of a sorter's piles has a name, and matches a group.
 pub spec fn suggests<Item: Owned>(pile: Pile<Item>, piles: [Pile<Item>], group: [Item]) -> Bool {
-  not unicode.trim(pile.name).is_empty()
+  not spaces.trim(pile.name).is_empty()
     and pile.items.size > 0
     and 3 * shared_items(pile, group) >= 2 * pile.items.size
     and 3 * shared_items(pile, group) >= 2 * piles.sum(each => shared_items(each, group))
@@ -101,7 +102,7 @@ pub spec fn has_key(name: Str, key: Text) -> Bool {
 // Whether a sorter gave a name with this key to a pile that matches the group.
 pub spec fn gave<Item: Owned>(sorting: NamedSorting<Item>, key: Text, group: [Item]) -> Bool {
   any pile in sorting.piles {
-    suggests(pile, sorting.piles, group) and has_key(unicode.trim(pile.name), key)
+    suggests(pile, sorting.piles, group) and has_key(spaces.trim(pile.name), key)
   }
 }
 

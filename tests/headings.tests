@@ -128,8 +128,13 @@ test "the two ways to type an accent are one spelling" {
   expect suggested(rows) == ["ab: Caf\u{e9} 9"]
 }
 
-test "spellings that tie go by how they're shown" {
-  expect suggested(["\u{c9}t\u{e9}=a", "e\u{301}t\u{e9}=a"]) == ["a: e\u{301}t\u{e9} 2"]
+test "a tie between spellings doesn't depend on how they're typed" {
+  capital = each("\u{c9}cole", "E\u{301}cole")
+  expect suggested(["{capital}=a", "{each("\u{e9}", "e\u{301}")}cole=a"]) == ["a: {capital} 2"]
+}
+
+test "a spelling is shown as it's most often typed, and of equal ways, as the first" {
+  expect suggested(["Cafe\u{301}=a"].repeat(each(1, 2)) + ["Caf\u{e9}=a"])[0].starts_with("a: Cafe")
 }
 
 test "an item that's in no group counts toward its pile's size" {

@@ -162,13 +162,12 @@ fn name_of(typed: Str) -> Text { spelling_of(typed).lower_ascii() }
 
 // The commonest spelling, as it's most often typed. Ties go to the first in character order.
 fn shown(typed: [Text]) -> Text {
-  usual_ways = typed.map(a => {
-    ways = typed.filter(b => spelling_of(a) == spelling_of(b))
-    (-ways.size, ways.sorted_by(way => (-ways.count(other => other == way), way[..]))[0])
-  })
-
-  usual_ways.sorted()[0].1
+  spellings = typed.map(given => spelling_of(given))
+  typed_ways = typed.filter(given => spelling_of(given) == commonest(spellings))
+  commonest(typed_ways)
 }
+
+fn commonest(texts: [Text]) -> Text { texts.sorted_by(a => (-texts.count(b => a == b), a[..]))[0] }
 
 pub const spaces = " \t\u{a0}\u{200b}\u{200e}\u{200f}\u{2060}\u{feff}".char_list()
 

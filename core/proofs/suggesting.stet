@@ -39,7 +39,7 @@ spec fn is_match<Item: Owned + Key>(
   group_of: Map<Item, Size>,
 ) -> Bool {
   0 <= at < piles.size
-    and not unicode.trim(piles[at].name).is_empty()
+    and not spaces.trim(piles[at].name).is_empty()
     and piles[at].items.size > 0
     and 3 * overlap(piles[at], group, group_of) >= 2 * piles[at].items.size
     and 3 * overlap(piles[at], group, group_of)
@@ -55,7 +55,7 @@ spec fn are_given<Item: Owned + Key>(
 ) -> Bool {
   (every group, name in names {
     any at in 0..end {
-      is_match(piles, at, group, group_of) and unicode.trim(piles[at].name) == name
+      is_match(piles, at, group, group_of) and spaces.trim(piles[at].name) == name
     }
   })
     and every group: Size {
