@@ -116,6 +116,27 @@ pub proof fn usual_result_is_kept<Item: Owned + Copy + Ordered + Key + Shown>(
   }
 }
 
+// If the groups for a limit alone obey some more demands, adding those gives groups as good.
+pub proof fn idle_demands_cost_nothing<Item: Owned + Copy + Ordered + Key + Shown>(
+  sortings: [Sorting<Item>],
+  limit: Demands<Item>,
+  demands: Demands<Item>,
+  options: Options,
+) {
+  require limit.max_groups == demands.max_groups, limit.ties.is_empty(), limit.apart.is_empty()
+  claim if combine_with(sortings, limit, options) returns limited
+      and combine_with(sortings, demands, options) returns found
+      and obeys(limited.groups, demands) {
+    found.disagreements <= limited.disagreements
+  }
+
+  if study.of(sortings) returns evidence
+      and checked(limit, evidence) returns few
+      and checked(demands, evidence) returns more {
+    consensus.no_worse_report(evidence, few, more, demands, options)
+  }
+}
+
 // Renaming the piles, even from Texts to numbers, gives the very same sorting.
 pub proof fn labels_are_ignored<Item: Owned + Copy, A: Key + Copy, B: Key + Copy>(
   sorter: Str,
@@ -181,6 +202,12 @@ fn all_laws<Item: Owned + Copy + Ordered + Key + Shown>(
     pile_order_is_ignored(sortings, sortings, demands, options)
     item_order_is_ignored(sortings, sortings, demands, options)
     usual_result_is_kept(sortings, demands, options)
+    idle_demands_cost_nothing(
+      sortings,
+      Demands<Item> { max_groups: demands.max_groups },
+      demands,
+      options,
+    )
   }
 }
 

@@ -42,6 +42,11 @@ pub fn checked<Item: Owned + Copy + Ordered + Shown>(
 ) -> Rules fails Conflict {
   proved require study.items.strictly_sorted((a, b) => a < b)
   claim if succeeds { means_the_same(result, demands, study.items) }
+  claim if succeeds { result.max_groups == demands.max_groups }
+  claim if succeeds and demands.ties.is_empty() and demands.apart.is_empty() {
+    identical(result, Rules { max_groups: demands.max_groups })
+  }
+
   claim if fails and every item: Item { study.items.has(item) or not is_named(demands, item) } {
     are_impossible(demands, study.items)
   }

@@ -34,6 +34,16 @@ pub fn best_grouping(hands: [Hand], rules: Rules, usual: Candidate) -> Candidate
     }
   }
 
+  // Adding rules to a limit gives no worse groups, if those for the limit alone obey them.
+  claim if searched(hands, Rules { max_groups: rules.max_groups }, usual) returns limited {
+    if rules.are_obeyed(limited.grouping) { result.disagreements <= limited.disagreements }
+  }
+
+  // That search is the answer for a limit alone.
+  claim if searched(hands, rules, usual) returns found {
+    if rules.ties.is_empty() and rules.apart.is_empty() { identical(result, found) }
+  }
+
   if rules.allow(usual.grouping) { return usual }
   found = searched(hands, rules, usual)
   if rules.ties.is_empty() and rules.apart.is_empty() { return found }

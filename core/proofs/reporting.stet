@@ -38,3 +38,34 @@ internal proof fn same_report<Item: Owned + Copy>(
     prove found.disagreements == fitted.disagreements and usual.disagreements == free.disagreements
   }
 }
+
+internal proof fn no_worse_report<Item: Owned + Copy>(
+  evidence: Study<Item>,
+  limit: Rules,
+  obeyed: Rules,
+  demanded: Demands<Item>,
+  options: Options,
+) {
+  require demands.means_the_same(obeyed, demanded, evidence.items)
+  require identical(limit, Rules { max_groups: obeyed.max_groups })
+  claim if report(evidence, limit, options) returns limited
+      and report(evidence, obeyed, options) returns found
+      and obeys(limited.groups, demanded) {
+    found.disagreements <= limited.disagreements
+  }
+
+  if report(evidence, limit, options) returns limited
+      and report(evidence, obeyed, options) returns found
+      and obeys(limited.groups, demanded) {
+    hands = evidence.sortings.map(sorting => Hand(sorting))
+    best = search.best_grouping(hands, evidence.items.size)
+    within = fitting.best_grouping(hands, limit, best)
+    fitted = fitting.best_grouping(hands, obeyed, best)
+    prove is_complete(within.grouping)
+      and stands_for(within.grouping, limited.groups, evidence.items)
+    prove obeyed.are_obeyed(within.grouping)
+    prove fitted.disagreements <= within.disagreements
+    prove found.disagreements == fitted.disagreements
+      and limited.disagreements == within.disagreements
+  }
+}
