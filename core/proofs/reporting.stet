@@ -36,6 +36,15 @@ internal proof fn same_report<Item: Owned + Copy>(
       naming.piles(free.grouping, evidence.items),
     )
     prove found.disagreements == fitted.disagreements and usual.disagreements == free.disagreements
+
+    // So each part of the two reports is the same. The search is unsteady without these steps.
+    prove identical(found.groups, usual.groups)
+    divided = firmness.divide(hands, free.grouping, evidence.items, options.firm_percent)
+    again = firmness.divide(hands, fitted.grouping, evidence.items, options.firm_percent)
+    prove identical(again, divided)
+    prove identical(usual.cores, divided.0) and identical(usual.wavering, divided.1)
+    prove identical(found.cores, again.0) and identical(found.wavering, again.1)
+    prove identical(found.camps, usual.camps) and identical(found.evidence, usual.evidence)
   }
 }
 
