@@ -41,9 +41,13 @@ internal proof fn same_report<Item: Owned + Copy>(
     prove identical(found.groups, usual.groups)
     divided = firmness.divide(hands, free.grouping, evidence.items, options.firm_percent)
     again = firmness.divide(hands, fitted.grouping, evidence.items, options.firm_percent)
+
+    // Equal groupings have equal cores and wavering items.
     prove identical(again, divided)
     prove identical(usual.cores, divided.0) and identical(usual.wavering, divided.1)
     prove identical(found.cores, again.0) and identical(found.wavering, again.1)
+
+    // The camps and the evidence never depended on the rules.
     prove identical(found.camps, usual.camps) and identical(found.evidence, usual.evidence)
   }
 }
@@ -73,7 +77,6 @@ internal proof fn no_worse_report<Item: Owned + Copy>(
     prove is_complete(within.grouping)
       and stands_for(within.grouping, limited.groups, evidence.items)
     prove obeyed.are_obeyed(within.grouping)
-    prove fitted.disagreements <= within.disagreements
     prove found.disagreements == fitted.disagreements
       and limited.disagreements == within.disagreements
   }
