@@ -139,9 +139,9 @@ pub fn Board.vacant_group(edit self) -> Size? {
 // group that holds some of the block would pair those with themselves, so lift them or ignore it.
 //
 // It may leave out a link that doesn't reach `percent`. That spares it from visiting every group in
-// the odd pile that spans more than `wide` of them, such as one that has everything. A group
-// that shares no other pile with the block can only reach it if its members were often omitted, so
-// it visits just those groups instead.
+// the odd pile that spans more than `wide` of them, such as one that has everything. A group that
+// shares no other pile with the block needs often omitted members to reach the percentage, so it
+// visits just those groups instead.
 pub fn Board.links(edit self, block: [Size], percent: Int = 0, wide: Size = 64) -> List<Link> {
   var links = List<Link>(), voters = List<Size>(), skipped = List<Size>()
   var lowest_level: Size? = none
