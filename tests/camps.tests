@@ -23,6 +23,23 @@ test "both sides of an even split are camps" {
   expect found.camps.map(camp => camp.sorters) == [["A", "C"], ["B", "D"]]
 }
 
+test "with two even splits, the sides that the consensus follows aren't camps" {
+  found = combine(study([usual, crosswise, "ghi|jkl", "gj|hk|il"].flat_map(row => [row].repeat(5))))
+  expect found.groups == piles("abc|def|ghi|jkl") and found.disagreements == 90
+  expect found.camps == [
+    Camp { sorters: ["F", "G", "H", "I", "J"], groups: piles(crosswise) },
+    Camp { sorters: ["P", "Q", "R", "S", "T"], groups: piles("gj|hk|il") },
+  ]
+}
+
+test "if a camp needs half of the sorters, only an even split has any" {
+  options = Options { min_camp_percent: 50 }
+  rows = [usual].repeat(3) + [crosswise].repeat(3)
+  expect combine(study(rows), options).camps.map(camp => camp.sorters)
+    == [["A", "B", "C"], ["D", "E", "F"]]
+  expect combine(study(rows + [usual]), options).camps.is_empty()
+}
+
 test "one dissenter isn't a camp, and nor is a difference over one item" {
   expect combine(study([usual, usual, usual, crosswise])).camps.is_empty()
   expect combine(study([usual].repeat(12) + ["ab|cdef"].repeat(8))).camps.is_empty()

@@ -31,6 +31,27 @@ test "with omissions, a core can hold two items that were never together" {
   expect found.pair("a", "c") == Tally { together: 0, compared: 1 }
 }
 
+test "a core can rest on one sorter's one pair" {
+  found = combine(study(["abc"].repeat(20) + ["def"].repeat(20) + ["ad"]))
+  expect found.groups == piles("abcdef") and found.disagreements == 0
+  expect core_items(found) == piles("abcdef")
+  expect found.pair("a", "d") == Tally { together: 1, compared: 1 }
+  expect found.pair("b", "e") == Tally { together: 0, compared: 0 }
+}
+
+test "a pair that's together half of the time is a group, but is only firm at 50 percent" {
+  sortings = study(["ab", "a|b"])
+  found = combine(sortings)
+  expect found.groups == piles("ab") and found.disagreements == 1 and found.cores.is_empty()
+  expect found.wavering == [
+    Wavering { item: "a", home: link(0, 1, 2), second_home: none },
+    Wavering { item: "b", home: link(0, 1, 2), second_home: none },
+  ]
+
+  lenient = combine(sortings, Options { firm_percent: 50 })
+  expect core_items(lenient) == piles("ab") and lenient.wavering.is_empty()
+}
+
 test "an item that's set apart is firm, and one that's scattered isn't" {
   found = combine(study(["abx|cd|ef|z", "ab|cdx|ef|z", "ab|cd|efx|z"]))
   expect found.groups == piles("ab|cd|ef|x|z") and core_items(found) == piles("ab|cd|ef|z")

@@ -122,6 +122,15 @@ test "demands apply to items that were sorted but never compared, and to no item
   expect combine_with(study([]), Demands<Text> { max_groups: 1 }).groups.is_empty()
 }
 
+test "items and the limit can be as large or as small as an Int" {
+  (smallest, largest) = (Int.min_value(), Int.max_value())
+  given: List<List<Int>> = [[smallest, largest], [0]]
+  sortings = ["A", "B"].map(sorter => Sorting { sorter, piles: given })
+  found = combine_with(sortings, Demands { max_groups: largest, apart: [0, smallest] })
+  expect found.groups == given and found.disagreements == 0
+  expect found.cores.map(core => core.items) == given
+}
+
 // Item i belongs in pile i % 6, but four times in ten a sorter picks a pile at random.
 fn noisy_study(seed: Int) -> List<Sorting<Int>> {
   var rng = random.new(seed)

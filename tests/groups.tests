@@ -29,6 +29,13 @@ test "nothing sorted gives no groups" {
   expect combine(study(["", "|"])).groups.is_empty()
 }
 
+test "items are compared exactly, and the empty text is one" {
+  given: List<List<Text>> = [["Fig", ""], ["fig"]]
+  found = combine(["A", "B"].map(sorter => Sorting { sorter, piles: given }))
+  expect found.groups == [["", "Fig"], ["fig"]] and found.disagreements == 0
+  expect found.cores.map(core => core.items) == found.groups
+}
+
 test "the same problem is reported whatever the order" {
   sortings = study(["b|b", "aa"])
   expect combine(sortings) fails :repeated_item("B", "a")

@@ -113,6 +113,11 @@ test "capitals and spaces needn't be ASCII, and accents and inner spaces still c
   expect suggested(["Ice cream=a", "Icecream=a"]) == ["a: Ice cream 1, Icecream 1"]
 }
 
+test "capitals follow Unicode's rules, whatever the language" {
+  expect suggested(["Maße=ab", "Masse=ab"]) == ["ab: Masse 2"]
+  expect suggested(["IŞIK=ab", "Işık=ab", "ışık=ab"]) == ["ab: IŞIK 1, Işık 1, ışık 1"]
+}
+
 test "characters that can't be seen are spaces at a name's ends" {
   rows = ["Fruit=ab", "\u{feff}Fruit=ab", "Fruit\u{200b}=ab", "\u{200b}=ab", " \u{200b} =ab"]
   expect suggested(rows) == ["ab: Fruit 3"]
