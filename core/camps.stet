@@ -20,6 +20,22 @@ spec fn Camp.dissents(self, sortings: [Grouping], other: [Size?]) -> Bool {
   }
 }
 
+// The views that a camp has to differ from.
+pub data Opposed {
+  // This is the consensus, except for the other half of an even split.
+  mainstream: Grouping,
+
+  // A large camp can pull the consensus away from a united majority, and that mustn't make camps of
+  // the majority's parts.
+  majority: Grouping? = none,
+}
+
+pub fn Opposed.views(self) -> List<[Size?]> {
+  var views: List<[Size?]> = [@mainstream]
+  if @majority is some(view) { views.push(view) }
+  views
+}
+
 // Returns the largest camps first. Nobody is in two.
 pub fn find(hands: [Hand], consensus: [Size?], min_percent: Int) -> List<Camp> {
   claim result.is_empty() or total_disputed(sortings_of(hands), consensus) > 0
@@ -33,12 +49,8 @@ pub fn find(hands: [Hand], consensus: [Size?], min_percent: Int) -> List<Camp> {
   circles = allies.possible_alliances(hands, consensus)
   if circles.largest_among(List<Size>.filled_by(hands.size, s => s)).size < min_size { return [] }
 
-  // A large camp can pull the consensus away from a united majority. That mustn't make camps of the
-  // majority's parts, so a camp has to differ from both.
   tree = blocs.tree(hands)
-  var opposed: List<Grouping> = [consensus]
-  if majority_view(tree, hands, consensus) is some(view) { opposed.push(view) }
-
+  opposed = Opposed { mainstream: consensus, majority: majority_view(tree, hands, consensus) }
   dissent = hands.map(hand => Discord.against(hand, consensus))
 
   // Those who are left in a bloc once it has given up a camp may hold another.
@@ -71,7 +83,9 @@ pub fn find(hands: [Hand], consensus: [Size?], min_percent: Int) -> List<Camp> {
   if found is [camp] {
     others = with_a_say(hands, camp.view, consensus).filter(s => not camp.members.has(s))
     if others.size == camp.members.size {
-      if camp_among(others, hands, [camp.view], min_size) is some(rival) { found.push(rival) }
+      if camp_among(others, hands, Opposed { mainstream: camp.view }, min_size) is some(rival) {
+        found.push(rival)
+      }
     }
   }
 
@@ -88,11 +102,10 @@ fn majority_view(tree: [Bloc], hands: [Hand], consensus: [Size?]) -> Grouping? {
   if 2 * supporters > voters.size { view } else { none }
 }
 
-// The first of `opposed` is the mainstream view, which is usually the consensus.
-fn camp_among(candidates: [Size], hands: [Hand], opposed: [Grouping], min_size: Int) -> Camp? {
+fn camp_among(candidates: [Size], hands: [Hand], opposed: Opposed, min_size: Int) -> Camp? {
   proved require min_size >= 2
   claim if result is some(camp) {
-    every other in opposed { camp.dissents(sortings_of(hands), other) }
+    every other in opposed.views() { camp.dissents(sortings_of(hands), other) }
   }
 
   claim if result is some(camp) { 2 * camp.members.size <= hands.size }
@@ -105,7 +118,7 @@ fn camp_among(candidates: [Size], hands: [Hand], opposed: [Grouping], min_size: 
   if not is_worth_describing(rough, theirs, opposed) { return none }
 
   // Bystanders look like everyone, and mustn't make a camp pass for a majority.
-  voters = with_a_say(theirs, rough, opposed[0]).map(at => candidates[at])
+  voters = with_a_say(theirs, rough, opposed.mainstream).map(at => candidates[at])
   if is_majority(voters, hands) { return none }
 
   camp = try rally(hands, voters, opposed, min_size)
@@ -120,18 +133,18 @@ fn camp_around(
   bloc: [Size],
   taken: Set<Size>,
   hands: [Hand],
-  opposed: [Grouping],
+  opposed: Opposed,
   min_size: Int,
 ) -> Camp? {
   proved require min_size >= 2
 
   rough = rough_view_of(bloc.map(s => hands[s]))
   candidates = List<Size>.filled_by(hands.size, s => s).filter(s => {
-    not taken.has(s) and Stance.of(hands[s], rough, opposed[0]).holds_view()
+    not taken.has(s) and Stance.of(hands[s], rough, opposed.mainstream).holds_view()
   })
 
   camp = try camp_among(candidates, hands, opposed, min_size)
-  if opposed.all(other => is_plain(camp, hands, other)) { camp } else { none }
+  if opposed.views().all(other => is_plain(camp, hands, other)) { camp } else { none }
 }
 
 // Whether each member is near the view and saves several moves, and they pay for it well over
@@ -139,11 +152,11 @@ fn camp_around(
 // nearer to everyone than a consensus that slips have broken up. The numbers were chosen on made-up
 // studies, where looser ones gave more false camps.
 fn is_plain(camp: Camp, hands: [Hand], other: [Size?]) -> Bool {
-  savings = hands.map(hand => moves_saved(hand, camp.view, other))
-  opponents = hands.count(hand => Stance.of(hand, other, camp.view).holds_view())
-  camp.members.all(s => savings[s] >= 5 and 4 * hands[s].moves_to(camp.view) <= hands[s].items.size)
-    and camp.members.sum(s => savings[s]) > 2 * Hand(camp.view).moves_to(other) + 10
-    and opponents >= savings.count(saved => saved > 0)
+  stances = hands.map(hand => Stance.of(hand, camp.view, other))
+  opponents = stances.count(stance => stance.reversed().holds_view())
+  camp.members.all(s => stances[s].lead >= 6 and 4 * stances[s].distance <= hands[s].items.size)
+    and camp.members.sum(s => stances[s].saving()) > 2 * Hand(camp.view).moves_to(other) + 10
+    and opponents >= stances.count(stance => stance.prefers_view())
 }
 
 fn is_majority(members: [Size], hands: [Hand]) -> Bool { 2 * members.size > hands.size }
@@ -177,25 +190,18 @@ fn shared_dissent(these: [Size], those: [Size], between: Discord, dissent: [Disc
 }
 
 // A view costs its own moves to describe, and its members have to save more than that.
-fn is_worth_describing(view: Grouping, theirs: [Hand], opposed: [Grouping]) -> Bool {
-  opposed.all(other => {
-    theirs.sum(hand => moves_saved(hand, view, other)) > Hand(view).moves_to(other)
+fn is_worth_describing(view: Grouping, theirs: [Hand], opposed: Opposed) -> Bool {
+  opposed.views().all(other => {
+    theirs.sum(hand => Stance.of(hand, view, other).saving()) > Hand(view).moves_to(other)
   })
-}
-
-// What's saved by describing a sorting from `view` and not `other`, or 0 if it's better left as it
-// is. Naming a member costs one move, so a difference over a single item never pays, however many
-// share it. That's an item that wavers, and not a camp.
-fn moves_saved(hand: Hand, view: [Size?], other: [Size?]) -> Int {
-  max(hand.moves_to(other) - hand.moves_to(view) - 1, 0)
 }
 
 // Drops the members who don't hold their view against each opposed one, or whose part of it is no
 // other member's.
-fn rally(hands: [Hand], candidates: [Size], opposed: [Grouping], min_size: Int) -> Camp? {
+fn rally(hands: [Hand], candidates: [Size], opposed: Opposed, min_size: Int) -> Camp? {
   proved require min_size >= 2
   claim if result is some(camp) {
-    every other in opposed { camp.dissents(sortings_of(hands), other) }
+    every other in opposed.views() { camp.dissents(sortings_of(hands), other) }
   }
 
   claim if result is some(camp) { camp.members.size <= candidates.size }
@@ -209,7 +215,7 @@ fn rally(hands: [Hand], candidates: [Size], opposed: [Grouping], min_size: Int) 
       continue
     }
 
-    allied = allies.alliances(hands, members, view, opposed[0]).largest_among(members)
+    allied = allies.alliances(hands, members, view, opposed.mainstream).largest_among(members)
     if allied.size >= members.size { return Camp { members, view } }
     members = allied
   }
@@ -217,15 +223,15 @@ fn rally(hands: [Hand], candidates: [Size], opposed: [Grouping], min_size: Int) 
   none
 }
 
-fn prefers(hand: Hand, view: [Size?], opposed: [Grouping]) -> Bool {
+fn prefers(hand: Hand, view: [Size?], opposed: Opposed) -> Bool {
   claim if result {
-    every other in opposed {
+    every other in opposed.views() {
       disputed_pairs(hand.places, view) < disputed_pairs(hand.places, other)
     }
   }
 
   distance = hand.disagreements(view)
-  opposed.all(other => {
+  opposed.views().all(other => {
     distance < hand.disagreements(other) and Stance.of(hand, view, other).holds_view()
   })
 }
