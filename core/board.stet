@@ -64,6 +64,7 @@ pub fn Board.new(panel: Panel, take rules: Rules = Rules {}) -> Board {
 pub fn Board.arranged(panel: Panel, start: [Size?], take rules: Rules = Rules {}) -> Board {
   from panel
   require start.size == panel.item_count
+  claim result.group_of.size == panel.item_count
 
   var board = Board(panel, rules)
   for item, place in grouping.renumbered(start) {

@@ -2,13 +2,13 @@
 // rules.
 
 import ./board { Board }
+import ./candidate { Candidate, best_sorting, scored }
 import ./descent
 import ./grouping { Grouping, is_complete, total_disputed }
 import ./hand { Hand, sortings_of }
 import ./panel { Panel }
 import ./rules { Rules }
-import ./search { Candidate, half, ranked, scored, start_count }
-import ./shaking
+import ./search { half, ranked, start_count }
 
 // How many times the search goes from single items to larger parts and back.
 const round_count = 2
@@ -58,7 +58,7 @@ pub fn best_grouping(hands: [Hand], rules: Rules, usual: Candidate) -> Candidate
   }
 
   if not rules.allow(rival.grouping) { panic("every step of the search keeps to the rules") }
-  if rival.disagreements < found.disagreements { rival } else { found }
+  found.or_better(rival)
 }
 
 // Searches under all of the rules at once.
@@ -75,36 +75,7 @@ fn searched(hands: [Hand], rules: Rules, usual: Candidate) -> Candidate {
   if not rules.allow(found.grouping) { panic("every step of the search keeps to the rules") }
 
   // As in the usual search, the best sorting competes as it stands, and the search wins a tie.
-  if rival is some(sorting) and sorting.disagreements < found.disagreements {
-    sorting
-  } else {
-    found
-  }
-}
-
-// The best of the complete sortings that obey the rules.
-fn best_sorting(hands: [Hand], rules: Rules) -> Candidate? {
-  spec sortings = sortings_of(hands)
-
-  claim if result is some(best) {
-    best.is_scored(sortings) and rules.are_obeyed(best.grouping) and sortings.has(best.grouping)
-  }
-
-  claim every sorting in sortings {
-    if is_complete(sorting) and rules.are_obeyed(sorting) {
-      result is some(best) and best.disagreements <= total_disputed(sortings, sorting)
-    }
-  }
-
-  var best: Candidate? = none
-  for hand in hands {
-    if hand.places.has(none) or not rules.allow(hand.places) { continue }
-    rival = scored(hands, hand.places)
-    if best is some(leader) and leader.disagreements <= rival.disagreements { continue }
-    best = rival
-  }
-
-  best
+  found.or_better(rival)
 }
 
 // Moving single items can break a usual group up, but can't easily carry one to another group,
@@ -158,18 +129,10 @@ fn explore(
   claim result.size == bundling.size
 
   bundles = Bundles(panel, rules, bundling)
-  var best: Board? = none
-  for start in starts {
-    var board = Board(bundles.panel, bundles.rules)
-    pack(edit board, bundles.members.map(members => start[members[0]]))
-    descent.settle(edit board, half)
-    if best is some(leader) and leader.inside.merit(half) >= board.inside.merit(half) { continue }
-    best = board
-  }
+  board = search.explore(starts, seed, start => {
+    packed(bundles, bundles.members.map(members => start[members[0]]))
+  })
 
-  var board = best else panic("there's a start")
-  shaking.shake(edit board, half, seed)
-  descent.settle(edit board, half)
   bundles.bundle_of.map(bundle => board.group_of[bundle])
 }
 
@@ -186,36 +149,33 @@ fn mended(panel: Panel, rules: Rules, limited: [Size?]) -> Grouping {
 
   // Of two items that have to part, either may be the one to leave.
   apart = bundles.rules.apart
-  first_stays = refilled(bundles, first_of_each_pile(unbroken, apart))
-  last_stays = refilled(bundles, first_of_each_pile(unbroken, apart.reversed()))
-  board = if last_stays.inside.merit(half) > first_stays.inside.merit(half) {
-    last_stays
-  } else {
-    first_stays
-  }
-
+  first_stays = first_of_each_pile(unbroken, apart)
+  last_stays = first_of_each_pile(unbroken, apart.reversed())
+  board = search.best_settled([first_stays, last_stays], start => refilled(bundles, start))
   bundles.bundle_of.map(bundle => board.group_of[bundle])
 }
 
-// Settles a start that obeys the rules. What it omits is placed before anything else can move.
+// Lays out a start that obeys the rules. What it omits is placed before anything else can move.
 fn refilled(bundles: Bundles, start: [Size?]) -> Board {
   var board = Board.arranged(bundles.panel, start, bundles.rules)
   for item, place in start {
     if place is none { _ = descent.rehome(edit board, [item], half) }
   }
 
-  descent.settle(edit board, half)
   board
 }
 
 // Puts each pile of a start where it fits best, so that the start needn't obey the rules. The
 // largest go first, since they cost most to join. Of a pile's items that are kept apart, only the
 // first goes.
-fn pack(edit board: Board, start: Grouping) {
-  piles = grouping.piles(first_of_each_pile(start, board.rules.apart))
-  for pile in piles.sorted_by(pile => -board.panel.weight_of(pile)) {
+fn packed(bundles: Bundles, start: Grouping) -> Board {
+  var board = Board(bundles.panel, bundles.rules)
+  piles = grouping.piles(first_of_each_pile(start, bundles.rules.apart))
+  for pile in piles.sorted_by(pile => -bundles.panel.weight_of(pile)) {
     _ = descent.rehome(edit board, pile, half)
   }
+
+  board
 }
 
 // Omits each of these items that shares a pile with an earlier one.

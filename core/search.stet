@@ -5,9 +5,10 @@
 // is furthest above a half.
 
 import ./board { Board }
+import ./candidate { Candidate, best_sorting, scored }
 import ./descent
-import ./grouping { Grouping, completed, is_complete, total_disputed }
-import ./hand { Hand, sortings_of, total_disagreements }
+import ./grouping { Grouping, is_complete, total_disputed }
+import ./hand { Hand, sortings_of }
 import ./panel { Panel }
 import ./shaking
 
@@ -15,12 +16,6 @@ pub const half = 50
 
 // How many of the best sortings are used as starting points.
 pub const start_count = 4
-
-pub data Candidate { grouping: Grouping, disagreements: Int }
-
-pub spec fn Candidate.is_scored(self, sortings: [Grouping]) -> Bool {
-  is_complete(@grouping) and @disagreements == total_disputed(sortings, @grouping)
-}
 
 pub fn best_grouping(hands: [Hand], item_count: Size) -> Candidate {
   spec sortings = sortings_of(hands)
@@ -35,21 +30,41 @@ pub fn best_grouping(hands: [Hand], item_count: Size) -> Candidate {
   }
 
   panel = Panel(hands, item_count)
-  ranking = ranked(panel, hands)
-  found = scored(hands, explore(panel, ranking.map(s => hands[s].places[..])))
+  var ranking = ranked(panel, hands).map(s => hands[s].places[..])
+  ranking.dedup()
+
+  // Omitted items start off the board, since a group for each would slow down every move.
+  blank = Grouping.filled(item_count, none)
+  starts = [blank[..]] + ranking.first_items(start_count)
+  board = explore(starts, seed: 1, board_for: start => Board.arranged(panel, start))
+  found = scored(hands, board.group_of)
 
   // The best sorting competes as it stands. So does each complete one, so that the claims don't
   // depend on the ranking or the search. The search wins a tie, since only its answer is sure to be
   // settled.
-  leader = ranking.first() else return found
-  var best = scored(hands, hands[leader].places)
-  for hand in hands {
-    if hand.places.has(none) { continue }
-    rival = scored(hands, hand.places)
-    if rival.disagreements < best.disagreements { best = rival }
+  leader = ranking.first().map(places => scored(hands, places))
+  found.or_better(leader).or_better(best_sorting(hands))
+}
+
+// Settles a board for each start, and then shakes the best outcome.
+pub fn explore(starts: [[Size?]], seed: Int, board_for: fn([Size?]) -> Board) -> Board {
+  var board = best_settled(starts, board_for)
+  shaking.shake(edit board, half, seed)
+  descent.settle(edit board, half)
+  board
+}
+
+// Settles a board for each start, one at a time to save memory. The earliest wins a tie.
+pub fn best_settled(starts: [[Size?]], board_for: fn([Size?]) -> Board) -> Board {
+  var best: Board? = none
+  for start in starts {
+    var board = board_for(start)
+    descent.settle(edit board, half)
+    if best is some(leader) and leader.inside.merit(half) >= board.inside.merit(half) { continue }
+    best = board
   }
 
-  if best.disagreements < found.disagreements { best } else { found }
+  best else panic("there's a start")
 }
 
 // Orders the sortings by their disagreements with them all, if each item that they omitted is left
@@ -74,33 +89,4 @@ pub fn filled_in(hands: [Hand], view: [Size?]) -> Grouping {
   omitted = List<Size>.filled_by(view.size, item => item).filter(item => view[item] is none)
   descent.settle_items(edit board, omitted, half)
   board.group_of
-}
-
-pub fn scored(hands: [Hand], proposal: [Size?]) -> Candidate {
-  claim result.is_scored(sortings_of(hands))
-  claim result.grouping.size == proposal.size
-  claim if is_complete(proposal) { result.grouping == proposal }
-
-  whole = completed(proposal)
-  Candidate { disagreements: total_disagreements(hands, whole), grouping: whole }
-}
-
-// Settles an empty board and each of the first few starts, and then shakes the best outcome.
-fn explore(panel: Panel, take starts: List<[Size?]>) -> Grouping {
-  claim result.size == panel.item_count
-
-  var best = Board(panel)
-  descent.settle(edit best, half)
-
-  // Omitted items start off the board, since a group for each would slow down every move.
-  starts.dedup()
-  for start in starts.first_items(start_count) {
-    var board = Board.arranged(panel, start)
-    descent.settle(edit board, half)
-    if board.inside.merit(half) > best.inside.merit(half) { best = board }
-  }
-
-  shaking.shake(edit best, half)
-  descent.settle(edit best, half)
-  best.group_of
 }
