@@ -1,4 +1,5 @@
 import random
+import ./grouping { Grouping }
 import ./hand { hands_of }
 import ./search { random_sortings }
 

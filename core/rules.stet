@@ -71,6 +71,16 @@ pub fn first_sharing(items: [Size], places: [Size?]) -> (Size, Size)? {
   none
 }
 
+// Omits each of these items that shares a pile with an earlier one.
+pub fn first_of_each_pile(take start: Grouping, items: [Size]) -> Grouping {
+  var kept_piles = Set<Size?>()
+  for item in items {
+    if not kept_piles.add(start[item]) { start[item] = none }
+  }
+
+  start
+}
+
 // Puts two items together only if they're tied, directly or through others.
 pub fn Rules.tied(self, item_count: Size) -> Grouping {
   claim result.size == item_count and is_complete(result) and @force(result)
