@@ -1,13 +1,22 @@
-// Keeps a board's groups in order of how often their members were omitted.
+// Keeps track of how often the members of a board's groups were omitted.
 //
-// A pair that few sortings compared needs few of them to put it together. So these are the groups
-// that one loose pile may be enough to attract an item to.
+// A pair that few sortings compared needs few of them to put it together. So absences are all that
+// can let a group reach a percentage with items that it seldom shared a pile with. One bound says
+// by how much. `fewest_compared` applies it to a group that has been found, and `level_to_reach`
+// turns it around, to find the groups that could pass without visiting the others.
 
 type Total { members: Int = 0, omissions: Int = 0 }
 
 // How many sortings omitted a member on average, rounded down, or none if no member was omitted.
 fn Total.level(self) -> Size? {
   if @omissions == 0 { none } else { @omissions / @members }
+}
+
+// The bound, for some items that have so many votes, and stand for `weight` of the study's items.
+// With no omissions, each vote would be a comparison with each member. A member's omission from a
+// sorting takes one away for each of that sorting's votes, and it has at most `weight` of them.
+fn Total.fewest_compared(self, votes: Int, weight: Int) -> Int {
+  votes * @members - weight * @omissions
 }
 
 pub type Absences {
@@ -36,3 +45,47 @@ pub fn Absences.add(edit self, group: Size, members: Int, omissions: Int) {
 
 // The groups of this level and of each higher one.
 pub fn Absences.from_level(self, level: Size) -> [Set<Size>] { @levels[min(level, @levels.size)..] }
+
+pub fn Absences.fewest_compared(self, group: Size, votes: Int, weight: Int) -> Int {
+  @totals[group].fewest_compared(votes, weight)
+}
+
+// The lowest level at which a group could reach `percent` with an item, if it's in the piles of
+// only `shared` of the item's votes. It's none if a group that was never omitted could.
+//
+// At best, each of those piles has all of the group's members. So to reach the percentage, it needs
+//
+//     100 × shared × members ≥ percent × (votes × members − weight × omissions)
+//
+// which comes to
+//
+//     omissions / members ≥ (percent × votes − 100 × shared) / (percent × weight)
+//
+// The left side, rounded down, is the group's level. So the right is rounded down too.
+pub fn level_to_reach(percent: Int, shared: Int, votes: Int, weight: Int) -> Size? {
+  shortfall = percent * votes - 100 * shared
+  if shortfall <= 0 { none } else { shortfall / (percent * weight) }
+}
+
+// A group that meets the first of those conditions is never below the level.
+pub proof fn level_misses_no_group(
+  percent: Int,
+  shared: Int,
+  votes: Int,
+  weight: Int,
+  members: Int,
+  omissions: Int,
+) {
+  require percent > 0, weight > 0, members > 0
+  require 100 * shared * members >= percent * (votes * members - weight * omissions)
+  claim if level_to_reach(percent, shared, votes, weight) returns some(level) {
+    omissions > 0 and omissions / members >= level
+  }
+
+  if level_to_reach(percent, shared, votes, weight) returns some(level) {
+    prove level * (percent * weight) <= percent * votes - 100 * shared
+    prove level * (percent * weight) * members <= (percent * votes - 100 * shared) * members
+    prove level * members * (percent * weight) <= omissions * (percent * weight)
+    prove level * members <= omissions
+  }
+}

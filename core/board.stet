@@ -3,9 +3,10 @@
 // A table of all pairs would grow with the square of the items. The board keeps how many items each
 // pile shares with each group instead, which gives the same tallies.
 
-import ./absences { Absences }
+import ./absences { Absences, level_to_reach }
+import ./counts { Counts }
 import ./grouping { Grouping }
-import ./panel { Panel }
+import ./panel { Panel, Vote }
 import ./rules { Rules }
 import ./tally { Tally }
 
@@ -29,9 +30,11 @@ pub type Board {
   included: List<u32>,
 
   absences: Absences,
-  vacancy: Size,              // Where the last empty group was found.
-  scratch: List<Int>,         // By group, and all zeros between calls.
-  block_included: List<Int>,  // By sorting, and all zeros between calls.
+  vacancy: Size,  // Where the last empty group was found.
+
+  // These are only here to save making them for each call of `links`, and are clear between calls.
+  together: Counts,     // By group.
+  block_votes: Counts,  // By sorting.
 }
 
 // Makes a board with all of its items off it. To keep to ties, bundle them in the panel.
@@ -54,8 +57,8 @@ pub fn Board.new(panel: Panel, take rules: Rules = Rules {}) -> Board {
     included: [],
     absences: Absences(group_count),
     vacancy: 0,
-    scratch: List.filled(group_count, 0),
-    block_included: List.filled(panel.sorting_count, 0),
+    together: Counts(group_count),
+    block_votes: Counts(panel.sorting_count),
   }
 }
 
@@ -140,91 +143,104 @@ pub fn Board.vacant_group(edit self) -> Size? {
 // group that holds some of the block would pair those with themselves, so lift them or ignore it.
 //
 // It may leave out a link that doesn't reach `percent`. That spares it from visiting every group in
-// the odd pile that spans more than `wide` of them, such as one that has everything. A group that
-// shares no other pile with the block needs often omitted members to reach the percentage, so it
-// visits just those groups instead.
+// the odd pile that spans more than `wide` of them, such as one that has everything.
 pub fn Board.links(edit self, block: [Size], percent: Int = 0, wide: Size = 64) -> List<Link> {
-  var links = List<Link>(), voters = List<Size>(), skipped = List<Size>()
-  var lowest_level: Size? = none
-  voters.reserve(min(block.sum(item => @panel.votes_on(item).size), @panel.sorting_count))
-  for item in block {
-    var skips = 0
-    for vote in @panel.votes_on(item) {
-      if @block_included[vote.sorting] == 0 { voters.push(vote.sorting) }
-      @block_included[vote.sorting] += 1
-      if @overlaps[vote.pile].size > wide
-          and @level_to_reach(item, skips + 1, percent) is some(level)
-          and @absences.from_level(level).sum(groups => groups.size) < @overlaps[vote.pile].size {
-        lowest_level = min(level, lowest_level else level)
-        skipped.push(vote.pile)
-        skips += 1
-        continue
-      }
+  if @count_narrow_piles(block, percent, wide) is some(skipped) { @count_skipped_piles(skipped) }
+  var links = @together.drain((group, together) => Link { group, tally: Tally { together } })
+  if percent > 0 { @drop_hopeless(block, percent, edit links) }
+  @count_comparisons(block, edit links)
+  links
+}
 
-      for group, overlap in @overlaps[vote.pile] {
-        if @scratch[group] == 0 { links.push(Link { group, tally: Tally {} }) }
-        @scratch[group] += overlap
+// Piles that are still to be counted. A group that shares no other pile with the block can't reach
+// the percentage, unless its level of absences is at least `level`.
+type Skipped { piles: List<Size>, level: Size }
+
+// Counts how often a block was together with each group, but skips the wide piles where that pays.
+fn Board.count_narrow_piles(edit self, block: [Size], percent: Int, wide: Size) -> Skipped? {
+  var piles = List<Size>(), lowest: Size? = none
+  for item in block {
+    votes = @panel.votes_on(item)
+    var skips = 0
+    for vote in votes {
+      span = @overlaps[vote.pile].size
+      if span > wide
+          and level_to_reach(percent, skips + 1, votes.size, @panel.weights[item]) is some(level)
+          and @absences.from_level(level).sum(groups => groups.size) < span {
+        piles.push(vote.pile)
+        lowest = min(level, lowest else level)
+        skips += 1
+      } else {
+        @together.add_all(@overlaps[vote.pile])
       }
     }
   }
 
-  for pile in skipped { @add_overlaps(pile, links) }
-  if lowest_level is some(level) { @add_often_omitted(level, skipped, edit links) }
-  for edit link in links { link.tally.together = replace(edit @scratch[link.group], 0) }
+  Skipped { piles, level: try lowest }
+}
 
-  // Even one member is compared this often, which rules out most links before they're counted.
-  fewest_compared = block.sum(item => @panel.fewest_compared(item))
-  links.retain(link => 100 * link.tally.together >= percent * fewest_compared)
-  for edit link in links {
-    included = @included[link.group * @panel.sorting_count..]
-    link.tally.compared = voters.sum(s => @block_included[s] * included[s])
+// Counts the skipped piles for the groups that matter: those that other piles found, and those that
+// were omitted so often that these piles alone may be enough.
+fn Board.count_skipped_piles(edit self, skipped: Skipped) {
+  for pile in skipped.piles { @together.add_to_listed(@overlaps[pile]) }
+  for groups in @absences.from_level(skipped.level) {
+    for group in groups {
+      if @together.count_of(group) > 0 { continue }
+      shared = skipped.piles.sum(pile => @overlaps[pile].get(group) else 0)
+      if shared > 0 { @together.add(group, shared) }
+    }
+  }
+}
+
+// Counting a link's comparisons takes a pass over the block's sortings, and a bound on them rules
+// out most links for less.
+fn Board.drop_hopeless(self, block: [Size], percent: Int, edit links: List<Link>) {
+  votes = block.sum(item => @panel.votes_on(item).size)
+  weight = @panel.weight_of(block)
+  links.retain(link => {
+    100 * link.tally.together >= percent * @absences.fewest_compared(link.group, votes, weight)
+  })
+}
+
+// Fills in the links' comparisons. If a block stands for several items, it pays to add up each
+// sorting's votes on them first.
+fn Board.count_comparisons(edit self, block: [Size], edit links: [Link]) {
+  if block is [item] and @panel.weights[item] == 1 {
+    votes = @panel.votes_on(item)
+    for edit link in links { link.tally.compared = @comparisons(votes, link.group) }
+    return
   }
 
-  for s in voters { @block_included[s] = 0 }
-  links
+  for item in block {
+    for vote in @panel.votes_on(item) { @block_votes.add(vote.sorting, 1) }
+  }
+
+  for edit link in links {
+    included = @included_in(link.group)
+    link.tally.compared = @block_votes.numbers.sum(s => @block_votes.count_of(s) * included[s])
+  }
+
+  @block_votes.clear()
 }
+
+// Each vote on an item compares it with each member that the same sorting included.
+fn Board.comparisons(self, votes: [Vote], group: Size) -> Int {
+  included = @included_in(group)
+  votes.sum(vote => Int(included[vote.sorting]))
+}
+
+// By sorting, how many of a group's members it included.
+fn Board.included_in(self, group: Size) -> [u32] { @included[group * @panel.sorting_count..] }
 
 // The link from a block that's off the board to a group that `links` didn't find, since the two
 // never shared a pile.
 pub fn Board.stranger_link(self, block: [Size], group: Size) -> Link {
-  included = @included[group * @panel.sorting_count..]
-  compared = block.sum(item => @panel.votes_on(item).sum(vote => Int(included[vote.sorting])))
+  compared = block.sum(item => @comparisons(@panel.votes_on(item), group))
   Link { group, tally: Tally { compared } }
 }
 
 // How many sortings included both an item and some member of a group that it's linked to.
 pub fn Board.witnesses(self, item: Size, group: Size) -> Int {
-  included = @included[group * @panel.sorting_count..]
+  included = @included_in(group)
   @panel.votes_on(item).count(vote => included[vote.sorting] > 0)
-}
-
-// The lowest level of absences at which a group could reach `percent` with an item, if they only
-// shared so many of its piles. It's none if a group that was never omitted could.
-fn Board.level_to_reach(self, item: Size, pile_count: Int, percent: Int) -> Size? {
-  shortfall = percent * @panel.votes_on(item).size - 100 * pile_count
-  if shortfall <= 0 { none } else { shortfall / (percent * @panel.weights[item]) }
-}
-
-// Links the groups from a level of absences up that only these piles would have found.
-fn Board.add_often_omitted(edit self, level: Size, piles: [Size], edit links: List<Link>) {
-  for groups in @absences.from_level(level) {
-    for group in groups {
-      if @scratch[group] > 0 { continue }
-      @scratch[group] = piles.sum(pile => @overlaps[pile].get(group) else 0)
-      if @scratch[group] > 0 { links.push(Link { group, tally: Tally {} }) }
-    }
-  }
-}
-
-// Adds a pile's overlaps to the scratch counts of these links, going through whichever are fewer.
-fn Board.add_overlaps(edit self, pile: Size, links: [Link]) {
-  if links.size < @overlaps[pile].size {
-    for link in links {
-      @scratch[link.group] += @overlaps[pile].get(link.group) else 0
-    }
-  } else {
-    for group, overlap in @overlaps[pile] {
-      if @scratch[group] > 0 { @scratch[group] += overlap }
-    }
-  }
 }

@@ -12,7 +12,6 @@ pub type Panel {
   pub readonly sorting_count: Size,
   pub readonly pile_count: Size,
   pub readonly weights: List<Size>,  // By item, how many of the study's items it stands for.
-  most_omitted: Int,  // The most sortings that omit one item, of the items that any includes.
   votes: List<Vote>,  // By item and then sorting.
   starts: List<Size>,  // Where each item's votes start, and then where the last item's end.
 }
@@ -38,13 +37,11 @@ pub fn Panel.new(hands: [Hand], item_count: Size) -> Panel {
     }
   }
 
-  fewest_votes = counts.filter(count => count > 0).min() else hands.size
   Panel {
     item_count,
     sorting_count: hands.size,
     pile_count,
     weights: List<Size>.filled(item_count, 1),
-    most_omitted: hands.size - fewest_votes,
     votes,
     starts,
   }
@@ -64,7 +61,6 @@ pub fn Panel.bundled(self, bundles: [List<Size>]) -> Panel {
     sorting_count: @sorting_count,
     pile_count: @pile_count,
     weights: bundles.map(members => @weight_of(members)),
-    most_omitted: @most_omitted,
     votes,
     starts,
   }
@@ -73,12 +69,6 @@ pub fn Panel.bundled(self, bundles: [List<Size>]) -> Panel {
 pub fn Panel.weight_of(self, items: [Size]) -> Size { items.sum(item => @weights[item]) }
 
 pub fn Panel.votes_on(self, item: Size) -> [Vote] { @votes[@starts[item]..@starts[item + 1]] }
-
-// At least this many sortings compared an item with any other one that's in some sorting. For a
-// bundle, that's added up over its members.
-pub fn Panel.fewest_compared(self, item: Size) -> Int {
-  max(@votes_on(item).size - @weights[item] * @most_omitted, 0)
-}
 
 // The tally of every pair that shares one of these piles.
 pub fn Panel.inside(self, piles: [List<Size>]) -> Tally {
