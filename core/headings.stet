@@ -159,28 +159,28 @@ fn ranked(names: [Text]) -> List<Heading> {
   var alike = by_key.entry_list()
   alike.sort_by(entry => (-entry.value.size, entry.key[..]))
   prove are_sorted_out(alike, names)
-  headings = alike.map(entry => Heading { name: commonest(entry.value), sorters: entry.value.size })
+  headings =
+    alike.map(entry => Heading { name: shown_spelling(entry.value), sorters: entry.value.size })
   proof same_keys(headings, alike)
   headings
 }
 
 // The commonest spelling of a name, as it's most often typed. A spelling is the same whether its
 // accented letters are typed as one character or two.
-fn commonest(typed: [Text]) -> Text {
+fn shown_spelling(typed: [Text]) -> Text {
   claim typed.has(result)
 
+  // Most names are typed in only one way, and there may be millions, so this saves grouping them.
   if typed.all(each => each == typed[0]) { return typed[0] }
-  spellings = typed.group_by(each => unicode.nfc(each)).entry_list()
-  best = spellings.min_by(entry => (-entry.value.size, entry.key[..]))
-    else panic("each name has a spelling")
-  most_typed(best.value)
+  spelled_alike = commonest_by(typed.map(each => each[..]), each => unicode.nfc(each))
+  commonest_by(spelled_alike, each => each)[0]
 }
 
-fn most_typed(ways: [Text]) -> Text {
-  claim ways.has(result)
+// The texts that have the commonest key. Of equally common keys, the first in character order wins.
+fn commonest_by(texts: [Str], key_of: fn(Str) -> Text) -> List<Str> {
+  claim result.size > 0 and every text in result { texts.has(text) }
 
-  in_order = ways.sorted()
-  runs = in_order.chunks_by(way => way[..])
-  longest = runs.max_by(run => run.size) else panic("each spelling was typed")
-  longest[0]
+  alike = texts.group_by(key_of).entry_list()
+  best = alike.min_by(entry => (-entry.value.size, entry.key[..])) else panic("there's a text")
+  best.value
 }
