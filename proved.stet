@@ -9,6 +9,25 @@ import ./core/labels { is_relabeling }
 import ./core/study { ascending, entry_of, in_order }
 import ./core/terms { obeys }
 
+// Whether two studies get the very same result or the same refusal, with these demands and without.
+spec fn give_the_same<Item: Owned + Copy + Ordered + Key + Shown>(
+  a: [Sorting<Item>],
+  b: [Sorting<Item>],
+  demands: Demands<Item>,
+  options: Options,
+) -> Bool {
+  (if combine(a, options) returns first {
+    combine(b, options) returns second and identical(first, second)
+  })
+    and (if combine(a, options) fails problem { combine(b, options) fails problem })
+    and (if combine_with(a, demands, options) returns first {
+      combine_with(b, demands, options) returns second and identical(first, second)
+    })
+    and (if combine_with(a, demands, options) fails problem {
+      combine_with(b, demands, options) fails problem
+    })
+}
+
 // The order of the sortings never affects the result, or the problem that's reported.
 pub proof fn order_is_ignored<Item: Owned + Copy + Ordered + Key + Shown>(
   a: [Sorting<Item>],
@@ -17,18 +36,7 @@ pub proof fn order_is_ignored<Item: Owned + Copy + Ordered + Key + Shown>(
   options: Options,
 ) {
   require is_permutation(a, b)
-  claim if combine(a, options) returns first {
-    combine(b, options) returns second and identical(first, second)
-  }
-
-  claim if combine(a, options) fails problem { combine(b, options) fails problem }
-  claim if combine_with(a, demands, options) returns first {
-    combine_with(b, demands, options) returns second and identical(first, second)
-  }
-
-  claim if combine_with(a, demands, options) fails problem {
-    combine_with(b, demands, options) fails problem
-  }
+  claim give_the_same(a, b, demands, options)
 
   same_order(a, b)
 }
@@ -45,18 +53,7 @@ pub proof fn pile_order_is_ignored<Item: Owned + Copy + Ordered + Key + Shown>(
     a[s].sorter == b[s].sorter and is_permutation(a[s].piles, b[s].piles)
   }
 
-  claim if combine(a, options) returns first {
-    combine(b, options) returns second and identical(first, second)
-  }
-
-  claim if combine(a, options) fails problem { combine(b, options) fails problem }
-  claim if combine_with(a, demands, options) returns first {
-    combine_with(b, demands, options) returns second and identical(first, second)
-  }
-
-  claim if combine_with(a, demands, options) fails problem {
-    combine_with(b, demands, options) fails problem
-  }
+  claim give_the_same(a, b, demands, options)
 
   prove every s in 0..a.size { identical(entry_of(a[s]), entry_of(b[s])) } by {
     same_entry(a[s], b[s])
@@ -75,18 +72,7 @@ pub proof fn item_order_is_ignored<Item: Owned + Copy + Ordered + Key + Shown>(
     a[s].sorter == b[s].sorter and has_same_piles(a[s].piles, b[s].piles)
   }
 
-  claim if combine(a, options) returns first {
-    combine(b, options) returns second and identical(first, second)
-  }
-
-  claim if combine(a, options) fails problem { combine(b, options) fails problem }
-  claim if combine_with(a, demands, options) returns first {
-    combine_with(b, demands, options) returns second and identical(first, second)
-  }
-
-  claim if combine_with(a, demands, options) fails problem {
-    combine_with(b, demands, options) fails problem
-  }
+  claim give_the_same(a, b, demands, options)
 
   prove every s in 0..a.size { identical(entry_of(a[s]), entry_of(b[s])) } by {
     same_entry_by_items(a[s], b[s])
@@ -212,7 +198,9 @@ fn all_laws<Item: Owned + Copy + Ordered + Key + Shown>(
 }
 
 // Wherever a grouping puts the items that a sorting omitted, that sorting is no more or less at
-// odds with it.
+// odds with it. `combine` claims that `disagreements` equals a formula, and would prove that even
+// if the formula were wrong. This says that the formula ignores omissions, as the spec asks. It's
+// about numbered items, and `Study.scores_as` says that those give the same count as the caller's.
 pub proof fn omissions_are_neutral(sorting: [Size?], a: [Size?], b: [Size?]) {
   require a.size == sorting.size, b.size == sorting.size
   require every item, place in sorting { place is none or a[item] == b[item] }
