@@ -6,6 +6,7 @@ import consensus {
 }
 import random
 import ./model { piles, study }
+import ./planted { Slips, in_turn }
 
 fn core_items(found: Consensus<Text>) -> List<List<Text>> { found.cores.map(core => core.items) }
 
@@ -133,12 +134,9 @@ test "items and the limit can be as large or as small as an Int" {
 
 // Item i belongs in pile i % 6, but four times in ten a sorter picks a pile at random.
 fn noisy_study(seed: Int) -> List<Sorting<Int>> {
+  slips = Slips { pile_count: 6, misplaced: 0.4 }
   var rng = random.new(seed)
-  List.filled_by(30, number => {
-    labeled =
-      List.filled_by(48, item => (item, if rng.chance(0.4) { rng.below(6) } else { item % 6 }))
-    consensus.from_labels("sorter {number}", labeled)
-  })
+  List.filled_by(30, number => slips.sorting("sorter {number}", in_turn(48, 6), edit rng))
 }
 
 test "a limit of six recovers six piles from noisy sortings" {

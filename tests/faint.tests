@@ -2,6 +2,7 @@
 
 import consensus { Sorting, combine }
 import random
+import ./planted { Slips, in_turn }
 
 type Change = merge | split | move_half
 
@@ -23,13 +24,11 @@ fn Draw.camps(self, seed: Int) -> List<List<Text>> {
 }
 
 fn Draw.sorting(self, sorter: Int, edit rng: random.Rng) -> Sorting<Int> {
-  var labeled = List<(Int, Int)>()
-  for item in 0..@item_count {
-    if rng.chance(@omitted) { continue }
-    pile = if rng.chance(@misplaced) { rng.below(@pile_count) } else { item % @pile_count }
+  slips = Slips { pile_count: @pile_count, misplaced: @misplaced, omitted: @omitted }
+  labeled = slips.labeled(in_turn(@item_count, @pile_count), edit rng).map(((item, pile)) => {
     is_moved = sorter < @camp_size and pile == 1 and (@change == :merge or 2 * item < @item_count)
-    labeled.push((item, if not is_moved { pile } else if @change == :split { -1 } else { 0 }))
-  }
+    (item, if not is_moved { pile } else if @change == :split { -1 } else { 0 })
+  })
 
   consensus.from_labels(sorter.zero_pad(2), labeled)
 }

@@ -125,6 +125,6 @@ test "a sorter who omits everything, or all but one item, changes nothing" (rows
 test "twenty noisy runs on samples of 2,000 items recover the clusters" {
   plan = Plan { item_count: 2_000, pile_count: 10, sides: [20], misplaced: 0.05, omitted: 0.2 }
   view = plan.view(0)
-  clusters = List.filled_by(view.size, item => item).group_by(item => view[item]).values()
+  clusters = List.filled_by(view.size, item => item).group_by(item => view[item].1).values()
   expect combine(plan.sortings()).groups == clusters
 }

@@ -4,6 +4,7 @@
 import consensus { Options, Sorting, combine }
 import random
 import ./model
+import ./planted { Slips }
 
 const item_count = 60
 
@@ -65,14 +66,9 @@ test "each side of two or more is a camp, unless the consensus or a majority fol
 
 // Puts about a fifth of the items in a random pile.
 fn careless(sorting: Sorting<Int>, edit rng: random.Rng) -> Sorting<Int> {
-  var labeled = List<(Int, Int)>()
-  for number, pile in sorting.piles {
-    for item in pile {
-      labeled.push((item, if rng.chance(0.2) { rng.below(sorting.piles.size) } else { number }))
-    }
-  }
-
-  consensus.from_labels(sorting.sorter, labeled)
+  var view = List<(Int, Int)>()
+  for number, pile in sorting.piles { view.extend(pile.map(item => (item, number))) }
+  Slips { pile_count: sorting.piles.size, misplaced: 0.2 }.sorting(sorting.sorter, view, edit rng)
 }
 
 // A few careless sorters are sometimes alike by chance, so this asks for 19 studies in 20.

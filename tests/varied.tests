@@ -2,6 +2,7 @@
 
 import consensus { Sorting }
 import random
+import ./planted { Slips }
 
 // Has 2 to 24 items, meant for up to 8 piles. Up to four sides each move some items from one view,
 // so they range from the same to unrelated. Each side's sorters misplace and omit items too.
@@ -11,21 +12,14 @@ pub fn varied_study(seed: Int) -> List<Sorting<Int>> {
   pile_count = 1 + rng.below(8)
   misplaced = 0.04 * F64(rng.below(3) * rng.below(4))
   omitted = 0.1 * F64(rng.below(2) * rng.below(6))
-  common = List.filled_by(item_count, _ => rng.below(pile_count))
+  slips = Slips { pile_count, misplaced, omitted }
+
+  // An item is neither its own position nor in the same order, so a mix-up would show.
+  common = List.filled_by(item_count, at => (50 - 7 * at, rng.below(pile_count)))
   for side in 0..1 + rng.below(4) {
-    moved = rng.float()
-    view = common.map(pile => if rng.chance(moved) { rng.below(pile_count) } else { pile })
+    view = Slips { pile_count, misplaced: rng.float() }.labeled(common, edit rng)
     for number in 0..1 + rng.below(5) {
-      var piles = List.filled(pile_count, List<Int>())
-      for item, pile in view {
-        if rng.chance(omitted) { continue }
-        chosen = if rng.chance(misplaced) { rng.below(pile_count) } else { pile }
-
-        // An item is neither its own position nor in the same order, so a mix-up would show.
-        piles[chosen].push(50 - 7 * item)
-      }
-
-      sortings.push(Sorting { sorter: "{side}.{number}", piles })
+      sortings.push(slips.sorting("{side}.{number}", view, edit rng))
     }
   }
 
