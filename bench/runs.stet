@@ -2,10 +2,7 @@
 
 import consensus { Consensus, Sorting }
 import random
-
-fn run(number: Int, item_count: Size, label_of: fn(Int) -> Int) -> Sorting<Int> {
-  consensus.from_labels("run {number}", List.filled_by(item_count, item => (item, label_of(item))))
-}
+import ../tests/planted { run }
 
 // Each run cuts a line into segments of one length, with its cuts shifted by so many items.
 fn segments(item_count: Size, length: Int, shifts: [Int]) -> List<Sorting<Int>> {

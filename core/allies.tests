@@ -1,4 +1,4 @@
-import ./grouping { Grouping }
+import ./grouping { Grouping, Pile, grouping_of, groupings_of }
 import ./hand { hands_of }
 
 test "only those who dispute the consensus on items that both sorted could be allies" {
@@ -17,15 +17,12 @@ test "only those who dispute the consensus on items that both sorted could be al
 
 const item_count = 6
 
-type Pile = Size where it < 3
 type Row = [Pile?; item_count]
-
-fn grouping_of(row: Row) -> Grouping { Grouping.filled_by(item_count, item => row[item]) }
 
 // The search for camps skips a bloc that has no large circle, so this is what keeps it from missing
 // one.
 test "whatever the view, allies are in one circle" (rows: [Row; 5], view: Row, other: Row) {
-  sortings = rows.map(row => grouping_of(row))
+  sortings = groupings_of(rows)
   hands = hands_of(sortings)
   everyone = List<Size>.filled_by(hands.size, s => s)
   circles = possible_alliances(hands, grouping_of(other))

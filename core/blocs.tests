@@ -1,9 +1,7 @@
-import ./grouping { Grouping }
+import ./grouping { Grouping, Pile, groupings_of }
 import ./hand { hands_of }
 
 const item_count = 5
-
-type Pile = Size where it < 3
 
 fn pooled(sortings: [Grouping], these: [Size], those: [Size]) -> Discord {
   total(these.flat_map(a => those.map(b => Discord.between(Hand(sortings[a]), Hand(sortings[b])))))
@@ -27,7 +25,7 @@ test "the most alike are joined first, and those with nothing in common last" {
 }
 
 test "each bloc joins two that were each other's nearest" (rows: List<[Pile?; item_count]>) {
-  sortings = rows.map(row => Grouping.filled_by(item_count, item => row[item]))
+  sortings = groupings_of(rows)
   everyone = List<Size>.filled_by(sortings.size, s => s)
   blocs = tree(hands_of(sortings))
   expect (blocs.last()?.members else []) == everyone

@@ -1,10 +1,10 @@
 import random
+import ./grouping { Pile, groupings_of }
 import ./hand { hands_of }
 
 const item_count = 5
 
 type Number = Size where it < item_count
-type Pile = Size where it < 3
 type Move { item: Number, group: Number? }
 
 fn plain_tally(sortings: [Grouping], is_counted: fn(Int, Int) -> Bool) -> Tally {
@@ -26,7 +26,7 @@ test "the board's tallies match a count of every pair" (
   rows: List<[Pile?; item_count]>,
   moves: List<Move>,
 ) {
-  sortings = rows.map(row => Grouping.filled_by(item_count, item => row[item]))
+  sortings = groupings_of(rows)
   panel = Panel(hands_of(sortings), item_count)
   var board = Board(panel), model = Grouping.filled(item_count, none)
   for move in moves {
@@ -60,7 +60,7 @@ test "skipping wide piles loses no link that reaches the percentage, and changes
   groups: [Number?; item_count],
   percent: Percent,
 ) {
-  sortings = rows.map(row => Grouping.filled_by(item_count, item => row[item]))
+  sortings = groupings_of(rows)
   panel = Panel(hands_of(sortings), item_count)
   var board = Board.arranged(panel, Grouping.filled_by(item_count, item => groups[item]))
   lifted = List<Size>.filled_by(item_count, item => item).filter(item => groups[item] is none)
@@ -75,7 +75,7 @@ test "a bundle has the links of its members, whatever piles are skipped" (
   groups: [Pile; 3],
   percent: Percent,
 ) {
-  sortings = rows.map(row => Grouping.filled_by(item_count, item => row[item]))
+  sortings = groupings_of(rows)
   panel = Panel(hands_of(sortings), item_count)
   bundled = panel.bundled([[0, 3], [1], [2, 4]])
   var plain = Board.arranged(panel, [groups[0], groups[1], groups[2], groups[0], groups[2]])

@@ -1,3 +1,10 @@
+// A generated sorting is a row with each item's pile. With only three, they often overlap.
+pub type Pile = Size where it < 3
+
+pub fn grouping_of(row: [Pile?]) -> Grouping { Grouping.filled_by(row.size, item => row[item]) }
+
+pub fn groupings_of<n>(rows: [[Pile?; n]]) -> List<Grouping> { rows.map(row => grouping_of(row)) }
+
 fn disputes(a: [Size?], b: [Size?]) -> Int {
   disagreements(a, b, List<Size>.filled_by(a.size, item => item))
 }

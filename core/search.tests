@@ -1,4 +1,5 @@
 import random
+import ./grouping { Pile, groupings_of }
 import ./hand { hands_of }
 
 test "the consensus can be better than every sorting" {
@@ -55,12 +56,10 @@ test "small studies get the best grouping that there is" {
   expect best_grouping(hands_of(sortings), 7).disagreements == fewest_possible(sortings, [])
 }
 
-type Pile = Size where it < 3
-
 test "sortings are ranked by their disagreements, and ties keep their order" (
   rows: List<[Pile?; 6]>,
 ) {
-  sortings = rows.map(row => Grouping.filled_by(6, item => row[item]))
+  sortings = groupings_of(rows)
   everyone = List<Size>.filled_by(sortings.size, s => s)
   hands = hands_of(sortings)
   expect ranked(Panel(hands, 6), hands)

@@ -1,16 +1,15 @@
-import ./grouping { Grouping }
+import ./grouping { Pile, groupings_of }
 import ./hand { hands_of }
 import ./panel { Panel }
 import ./rules { Rules }
 
-type Pile = Size where it < 3
 type Limit = Int where 3 <= it <= 7
 
 test "shaking keeps to the rules, and never makes a board worse" (
   rows: List<[Pile?; 6]>,
   limit: Limit,
 ) {
-  panel = Panel(hands_of(rows.map(row => Grouping.filled_by(6, item => row[item]))), 6)
+  panel = Panel(hands_of(groupings_of(rows)), 6)
   rules = Rules { max_groups: limit, apart: [0, 2, 5] }
   var board = Board(panel, rules)
   descent.settle(edit board, 50)

@@ -1,7 +1,8 @@
 import consensus { Camp, CampPercent, Options, Sorting, combine }
 import random
-import ./model { Row, disagreements, moves, piles, sortings_of, study }
+import ./model { Row, disagreements, moves, sortings_of }
 import ./planted { Plan }
+import ./shorthand { piles, study }
 import ./varied { varied_study }
 
 const usual = "abc|def"

@@ -1,12 +1,7 @@
 import consensus { Consensus, FirmPercent, Link, Options, Sorting, Tally, Wavering, combine }
-import ./model { Row, piles, sortings_of, study }
+import ./model { Row, sortings_of }
+import ./shorthand { core_items, link, piles, study }
 import ./varied { varied_study }
-
-fn core_items(found: Consensus<Text>) -> List<List<Text>> { found.cores.map(core => core.items) }
-
-fn link(group: Size, together: Int, compared: Int) -> Link {
-  Link { group, tally: Tally { together, compared } }
-}
 
 test "an item that drifts has a second home" {
   found = combine(study(["abx|cd", "abx|cd", "abx|cd", "ab|cdx", "ab|cdx"]))
@@ -101,7 +96,7 @@ test "a lone visitor doesn't make a core waver" {
 
 test "when everyone agrees, every group is a core" (row: Row, percent: FirmPercent) {
   found = combine(sortings_of([row, row]), Options { firm_percent: percent })
-  if found.groups.flatten().size >= 2 { expect found.cores.map(core => core.items) == found.groups }
+  if found.groups.flatten().size >= 2 { expect core_items(found) == found.groups }
 }
 
 test "each item wavers or is in one core, which it really kept to" (

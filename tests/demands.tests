@@ -5,16 +5,10 @@ import consensus {
   combine_with,
 }
 import random
-import ./model { piles, study }
 import ./planted { Slips, in_turn }
-
-fn core_items(found: Consensus<Text>) -> List<List<Text>> { found.cores.map(core => core.items) }
+import ./shorthand { core_items, link, piles, study }
 
 fn costs(found: Consensus<Text>) -> (Int, Int) { (found.disagreements, found.usual_disagreements) }
-
-fn link(group: Size, together: Int, compared: Int) -> Link {
-  Link { group, tally: Tally { together, compared } }
-}
 
 fn two_sides() -> List<Sorting<Text>> { study(["abc|de|fg"].repeat(6) + ["abcde|fg"].repeat(4)) }
 
@@ -129,7 +123,7 @@ test "items and the limit can be as large or as small as an Int" {
   sortings = ["A", "B"].map(sorter => Sorting { sorter, piles: given })
   found = combine_with(sortings, Demands { max_groups: largest, apart: [0, smallest] })
   expect found.groups == given and found.disagreements == 0
-  expect found.cores.map(core => core.items) == given
+  expect core_items(found) == given
 }
 
 // Item i belongs in pile i % 6, but four times in ten a sorter picks a pile at random.

@@ -1,7 +1,8 @@
 import consensus { Consensus, Sorting, Tally, combine }
 import random
-import ./model { CompleteRow, Row, piles, sortings_of, study }
+import ./model { CompleteRow, Row, sortings_of }
 import ./planted { Plan }
+import ./shorthand { core_items, piles, study }
 import ./varied { varied_study }
 
 test "the majority decides each pair" {
@@ -33,7 +34,7 @@ test "items are compared exactly, and the empty text is one" {
   given: List<List<Text>> = [["Fig", ""], ["fig"]]
   found = combine(["A", "B"].map(sorter => Sorting { sorter, piles: given }))
   expect found.groups == [["", "Fig"], ["fig"]] and found.disagreements == 0
-  expect found.cores.map(core => core.items) == found.groups
+  expect core_items(found) == found.groups
 }
 
 test "the same problem is reported whatever the order" {

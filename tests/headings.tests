@@ -4,7 +4,8 @@ import consensus {
   Consensus, Demands, Heading, NamedSorting, Pile, Sorting, combine, combine_with, without_names,
 }
 import random
-import ./model { Row, sortings_of, study }
+import ./model { Row, sortings_of }
+import ./shorthand { study }
 import ./varied { varied_study }
 
 // Writes sortings briefly. In "Fruit=ab|=cd", the pile of a and b is named Fruit, and the other has

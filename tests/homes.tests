@@ -1,8 +1,9 @@
 // Which of the other groups is a wavering item's second home.
 
 import consensus { Consensus, FirmPercent, Link, Options, Sorting, Tally, combine }
-import ./model { CompleteRow, Row, piles, sortings_of, study }
+import ./model { CompleteRow, Row, sortings_of }
 import ./planted { Crowd }
+import ./shorthand { link, piles, study }
 import ./varied { varied_study }
 
 // Here x wavers at home with h. It was with a 1 time in 2, which weighs 1/2 × 2/7 = 1/7.
@@ -12,10 +13,6 @@ fn with_one_slip(rows: [Str]) -> Consensus<Text> {
 
 fn second_home_of_x(found: Consensus<Text>) -> Link? {
   found.wavering.first_where(drifter => drifter.item == "x")?.second_home
-}
-
-fn link(group: Size, together: Int, compared: Int) -> Link {
-  Link { group, tally: Tally { together, compared } }
 }
 
 test "9 times in 20 outweighs 1 time in 2" {

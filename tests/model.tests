@@ -1,16 +1,7 @@
-// Inputs for the tests, and SPEC.md's terms worked out pair by pair, with none of the package's
+// Generated inputs, and SPEC.md's terms worked out pair by pair, with none of the package's
 // code.
 
 import consensus { Demands, Heading, NamedSorting, Sorting, Tally }
-
-// Writes sortings briefly. In "ab|c", a and b share a pile. The sorters are A, B, C and so on.
-pub fn study(rows: [Str]) -> List<Sorting<Text>> {
-  List.filled_by(rows.size, at => Sorting { sorter: "{Char(u8(65 + at))}", piles: piles(rows[at]) })
-}
-
-pub fn piles(row: Str) -> List<List<Text>> {
-  row.split('|').map(pile => pile.char_list().map(letter => "{letter}"))
-}
 
 const item_count = 7
 

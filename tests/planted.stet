@@ -1,4 +1,4 @@
-// Makes noisy sortings from known views, for the tests and the benchmark.
+// Makes sortings from known views, for the tests and the benchmarks.
 
 import consensus { Sorting }
 import random
@@ -86,4 +86,9 @@ pub fn Crowd.sortings(self) -> List<Sorting<Int>> {
     hand = rng.sample(deck, @hand_size)
     consensus.from_labels("sorter {number}", slips.labeled(hand, edit rng))
   })
+}
+
+// A clustering run over the items from 0 up.
+pub fn run(number: Int, item_count: Size, label_of: fn(Int) -> Int) -> Sorting<Int> {
+  consensus.from_labels("run {number}", List.filled_by(item_count, item => (item, label_of(item))))
 }
