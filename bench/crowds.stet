@@ -1,24 +1,8 @@
 // Fails if a study in which each sorter sees only a few items is slow. test/crowds.sh runs it.
 
-import consensus { Consensus, Options, Sorting }
+import consensus { Options, Sorting }
 import ../tests/planted { Crowd }
-
-fn timed(
-  title: Str,
-  limit: Duration,
-  sortings: [Sorting<Int>],
-  options: Options = Options {},
-) -> Consensus<Int> {
-  start = Clock.monotonic()
-  found = consensus.combine(sortings, options)
-  elapsed = Clock.monotonic() - start
-  Console.print("{title}: {elapsed}")
-  if elapsed >= limit {
-    panic("{title} took {elapsed}, and should take under {limit}")
-  }
-
-  found
-}
+import ./timing { timed_combine }
 
 fn alike(side: Str, size: Size, piles: List<List<Int>>) -> List<Sorting<Int>> {
   List.filled_by(size, number => Sorting { sorter: "{side} {number}", piles })
@@ -26,8 +10,12 @@ fn alike(side: Str, size: Size, piles: List<List<Int>>) -> List<Sorting<Int>> {
 
 fn main() {
   smaller = Crowd { item_count: 1_000, sorter_count: 1_000 }
-  _ = timed("1,000 sorters", 5s, smaller.sortings())
-  _ = timed("2,000 sorters", 20s, Crowd { item_count: 2_000, sorter_count: 2_000 }.sortings())
+  _ = timed_combine("1,000 sorters", 5s, smaller.sortings())
+  _ = timed_combine(
+    "2,000 sorters",
+    20s,
+    Crowd { item_count: 2_000, sorter_count: 2_000 }.sortings(),
+  )
 
   // The speed mustn't come from giving up on camps, whether they're small or of the usual size.
   find_camp(smaller, 5, 3, 20s, Options { min_camp_percent: 0 })
@@ -45,7 +33,7 @@ fn main() {
           seed: item_count + pile_count,
         }
 
-        _ = timed("{crowd}", 5s, crowd.sortings())
+        _ = timed_combine("{crowd}", 5s, crowd.sortings())
       }
     }
   }
@@ -55,7 +43,7 @@ fn main() {
 fn find_camp(crowd: Crowd, usual_size: Size, camp_size: Size, limit: Duration, options: Options) {
   camp = alike("camp", camp_size, [[-1, -2, -3], [-4, -5, -6]])
   sortings = crowd.sortings() + alike("usual", usual_size, [[-1, -4], [-2, -5], [-3, -6]]) + camp
-  found = timed("a camp of {camp_size}", limit, sortings, options)
+  found = timed_combine("a camp of {camp_size}", limit, sortings, options)
   if found.camps.map(each => each.sorters) != [camp.map(sorting => sorting.sorter).sorted()] {
     panic("the camp wasn't found, or wasn't the only one")
   }

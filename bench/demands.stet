@@ -3,6 +3,7 @@
 import consensus { Demands, Sorting }
 import random
 import ./studies
+import ./timing { timed }
 
 const time_limit = 30s
 
@@ -26,11 +27,10 @@ fn ties_and_apart(item_count: Size) -> Demands<Int> {
 }
 
 fn time(title: Str, sortings: [Sorting<Int>], demands: Demands<Int>) {
-  start = Clock.monotonic()
-  found = consensus.combine_with(sortings, demands) catch e { panic("{title} was refused: {e}") }
-  elapsed = Clock.monotonic() - start
-  Console.print(
-    "  {title}: {elapsed}, groups {found.groups.size}, disagreements {found.disagreements} against {found.usual_disagreements}"
-  )
-  if elapsed >= time_limit { panic("{title} should take under {time_limit}") }
+  found = timed("  {title}", time_limit, () => consensus.combine_with(sortings, demands)) catch e {
+    panic("{title} was refused: {e}")
+  }
+
+  counts = "{found.disagreements} against {found.usual_disagreements}"
+  Console.print("    groups {found.groups.size}, disagreements {counts}")
 }

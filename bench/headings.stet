@@ -3,6 +3,7 @@
 import consensus { NamedSorting, Pile, Sorting, combine, without_names }
 import random
 import ../tests/planted { Plan }
+import ./timing { timed }
 
 const time_limit = 5s
 
@@ -14,11 +15,7 @@ fn main() {
 
     // The sorters agree, so one of them gives the same groups, and sooner.
     found = combine(without_names(sortings[..1]))
-    start = Clock.monotonic()
-    headings = found.headings(sortings)
-    elapsed = Clock.monotonic() - start
-    Console.print("headings for {pile_count} groups: {elapsed}")
-    if elapsed >= time_limit { panic("they should take under {time_limit}") }
+    headings = timed("headings for {pile_count} groups", time_limit, () => found.headings(sortings))
     if headings.count(each => each.size == 20) != pile_count { panic("some are missing") }
   }
 }

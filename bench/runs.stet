@@ -1,28 +1,17 @@
 // Fails if clustering runs with small piles are slow to combine. test/runs.sh runs it.
 
-import consensus { Consensus, Sorting }
+import consensus { Sorting }
 import random
 import ../tests/planted { run }
+import ./timing { timed_combine }
 
 // Each run cuts a line into segments of one length, with its cuts shifted by so many items.
 fn segments(item_count: Size, length: Int, shifts: [Int]) -> List<Sorting<Int>> {
   List.filled_by(shifts.size, at => run(at, item_count, item => (item + shifts[at]) / length))
 }
 
-fn timed(title: Str, limit: Duration, runs: [Sorting<Int>]) -> Consensus<Int> {
-  start = Clock.monotonic()
-  found = consensus.combine(runs)
-  elapsed = Clock.monotonic() - start
-  Console.print("{title}: {elapsed}")
-  if elapsed >= limit {
-    panic("{title} took {elapsed}, and should take under {limit}")
-  }
-
-  found
-}
-
 fn find_first_run(title: Str, limit: Duration, runs: [Sorting<Int>], disagreements: Int) {
-  found = timed(title, limit, runs)
+  found = timed_combine(title, limit, runs)
   if found.groups != runs[0].piles or found.disagreements != disagreements {
     panic("{title} should give the first run's piles, with {disagreements} disagreements")
   }
@@ -51,7 +40,7 @@ fn drawn_chains() {
           runs += [run(-1, 30_000, item => item / 2_000), run(-2, 30_000, item => item / length)]
         }
 
-        _ = timed("segments of {length}, {shifts}", 5s, renumbered(runs, 30_000, edit rng))
+        _ = timed_combine("segments of {length}, {shifts}", 5s, renumbered(runs, 30_000, edit rng))
       }
     }
   }
@@ -74,7 +63,11 @@ fn drawn_omissions() {
       })
 
       gapped = with_rare_items(runs, List.filled_by(rare_count, _ => rng.below(50_000)), edit rng)
-      _ = timed("{loose_count} loose of {run_count} runs, {rare_count} rare items", 5s, gapped)
+      _ = timed_combine(
+        "{loose_count} loose of {run_count} runs, {rare_count} rare items",
+        5s,
+        gapped,
+      )
     }
   }
 }
@@ -95,7 +88,7 @@ fn main() {
   find_first_run("a chain of three runs", 5s, segments(100_000, 5, [0, 0, 3]), 239_994)
 
   shifts = [0, 1, 2, 2, 3, 4, 4, 4, 4, 5, 6, 6, 6, 7, 7, 8, 8, 8, 9, 9]
-  found = timed("a chain of twenty runs", 15s, segments(50_000, 10, shifts))
+  found = timed_combine("a chain of twenty runs", 15s, segments(50_000, 10, shifts))
   if found.disagreements > 3_000_000 { panic("{found.disagreements} disagreements are too many") }
   drawn_chains()
 
