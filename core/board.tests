@@ -90,7 +90,7 @@ test "a bundle has the links of its members, whatever piles are skipped" (
 }
 
 // This has enough groups that it often pays to look among just those that were omitted.
-test "nor does skipping lose a link where a few items were omitted, as they and others move" {
+test "skipping wide piles loses no link where a few items were omitted, as items move" {
   var rng = random.new(each(0..200))
   var sortings = List.filled_by(2 + rng.below(5), _ => {
     pile_count = 1 + rng.below(2) * 20

@@ -11,7 +11,7 @@ test "moves are counted over the items that both groupings include" {
   expect all_moves([0, 0, 0, 0, none], [0, 0, 0, 1, 1]) == 1
 }
 
-test "and only among the given items" {
+test "moves are counted only among the given items" {
   expect between([0, 0, 0, 0, 0], [0, 0, 0, 1, 1], [0, 1, 3]) == 1
 }
 

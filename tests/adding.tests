@@ -78,7 +78,7 @@ test "demands cost no more than any move of one item that obeys them" (seed: Int
 }
 
 // Piles this large use up the search's effort long before it has tried every way to merge them.
-test "nor do they where the piles are large" {
+test "with large piles, demands cost no more than any move of one item that obeys them" {
   var rng = random.new(each(0..16))
   sizes = List<Size>.filled_by(7 + rng.below(4), _ => 20 * (1 + rng.below(8)))
   sortings = piles_of(sizes, (rng.below(3), 3 + rng.below(4)))

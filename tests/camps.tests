@@ -93,7 +93,7 @@ test "a majority that omitted the items in question doesn't hide a camp" {
   expect found.camps.map(camp => camp.sorters) == [["G", "H", "I"]]
 }
 
-test "nor does one that omitted them, and has its own view of another item" {
+test "a majority that omitted a camp's items and differs on another doesn't hide the camp" {
   majority = ["vwx|yz", "vw|x|yz"].repeat(4)
   found = combine(study(["abc|def|vyz|wx"].repeat(4) + ["ad|be|cf|vyz|wx"].repeat(3) + majority))
   expect found.camps.map(camp => camp.sorters) == [["E", "F", "G"]]

@@ -44,7 +44,7 @@ test "six sorters in twenty who merge two piles of a large deck are a camp" {
   expect Draw { item_count: 2_000 }.times_found(20) >= 19
 }
 
-test "if nobody merges them, there's no camp" {
+test "twenty careless sorters who share one view of a large deck have no camp" {
   expect Draw { item_count: 2_000, camp_size: 0 }.camps(each(0..20)).is_empty()
 }
 
@@ -60,7 +60,7 @@ test "a camp that changes a pile is found, however it does that" {
   expect draw.times_found(1) == 1
 }
 
-test "a camp that merges two piles is usually found whole on a small deck too" {
+test "a camp that merges two piles is usually found whole on a small deck" {
   set_time_limit(120s)
   expect Draw { item_count: 60 }.times_found(100) >= 80
 }
@@ -71,8 +71,9 @@ test "no part of a narrow majority is a camp, where the rest split a pile" {
   expect camps.flatten().all(sorter => sorter < "09")
 }
 
-// These are chosen to be hard. The limit is what the rules gave before they allowed faint camps.
-test "very careless sorters who share one view don't get false camps more often" {
+// These are chosen to be hard. The limit is what the rules give without faint camps, so that
+// looking for those may add no false ones.
+test "very careless sorters who share one view get a false camp in at most 27 of 162 studies" {
   set_time_limit(120s)
   var misread = 0
   for item_count in [24, 60, 100] {

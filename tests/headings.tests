@@ -52,14 +52,14 @@ test "capitals and spaces at either end don't make another name" {
     == ["ab: Fruit 5", "cd: Veg 5"]
 }
 
-test "the shared items have to be two thirds of the pile" {
+test "a pile only matches a group if they share two thirds of the pile" {
   expect suggested(["Fruit=abc|Veg=def"].repeat(4) + ["Food=abcdef", "Sweet=ab|Savory=cdef"])
     == ["abc: Fruit 4, Sweet 1", "def: Veg 4, Savory 1"]
   expect suggested(["=ab|=cde"].repeat(4) + ["Just enough=abc", "Too few=abcde"])
     == ["ab: Just enough 1", "cde:"]
 }
 
-test "they also have to be two thirds of what the sorter sorted of the group" {
+test "a pile only matches a group if it has two thirds of what its sorter sorted of the group" {
   rows = ["Fruit=abcd|Veg=ef"].repeat(3) + ["Sweet=ab|Veg=ef", "Red=ab|Green=cd|Veg=ef"]
   expect suggested(rows) == ["abcd: Fruit 3, Sweet 1", "ef: Veg 5"]
 
@@ -124,7 +124,7 @@ test "characters that can't be seen are spaces at a name's ends" {
   expect suggested(rows) == ["ab: Fruit 3"]
 }
 
-test "inside a name they still count, and so do the ones that join letters" {
+test "characters that can't be seen count inside a name, and those that join letters always do" {
   expect suggested(["ab=a", "a\u{200b}b=a", "ab\u{200d}=a"])
     == ["a: ab 1, ab\u{200d} 1, a\u{200b}b 1"]
 }
@@ -210,7 +210,9 @@ test "the headings are the model's, in whatever order they're given" (rows: List
   check_headings(sortings_of(rows), seed)
 }
 
-test "they are on larger studies too" (seed: Int) { check_headings(varied_study(seed), seed) }
+test "the headings are the model's in larger studies" (seed: Int) {
+  check_headings(varied_study(seed), seed)
+}
 
 test "faulty sortings get the refusal that combine gives, in any order" (seed: Int) {
   sortings = varied_study(seed)

@@ -15,12 +15,12 @@ fn second_home_of_x(found: Consensus<Text>) -> Link? {
   found.wavering.first_where(drifter => drifter.item == "x")?.second_home
 }
 
-test "9 times in 20 outweighs 1 time in 2" {
+test "for a second home, 9 times in 20 outweighs 1 time in 2" {
   found = with_one_slip(["bx"].repeat(9) + ["b|x"].repeat(11))
   expect found.groups == piles("a|b|hx") and second_home_of_x(found) == link(1, 9, 20)
 }
 
-test "1 time in 20 doesn't" {
+test "for a second home, 1 time in 20 doesn't outweigh 1 time in 2" {
   found = with_one_slip(["bx"] + ["b|x"].repeat(19))
   expect found.groups == piles("a|b|hx") and second_home_of_x(found) == link(0, 1, 2)
 }
@@ -60,7 +60,10 @@ fn small_crowd(seed: Int) -> List<Sorting<Int>> {
   }.sortings()
 }
 
-test "and where each sorter sees only a few items" (seed: Int, percent: FirmPercent) {
+test "second homes keep their rules where each sorter sees only a few items" (
+  seed: Int,
+  percent: FirmPercent,
+) {
   check_homes(small_crowd(seed), percent)
 }
 

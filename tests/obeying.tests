@@ -52,12 +52,18 @@ test "the groups obey, and the rest of the result follows the usual rules" (
   check_result(sortings, random_demands(sortings, seed), percent)
 }
 
-test "and where everyone sorted every item" (rows: List<CompleteRow>, seed: Int) {
+test "the groups obey and the usual rules hold where everyone sorted every item" (
+  rows: List<CompleteRow>,
+  seed: Int,
+) {
   sortings = sortings_of(rows.map(row => model.as_row(row)))
   check_result(sortings, random_demands(sortings, seed), 75)
 }
 
-test "and in larger studies" (seed: Int, percent: FirmPercent) {
+test "the groups obey and the usual rules hold in larger studies" (
+  seed: Int,
+  percent: FirmPercent,
+) {
   sortings = varied_study(seed)
   check_result(sortings, random_demands(sortings, seed), percent)
 }

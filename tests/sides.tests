@@ -113,7 +113,7 @@ test "sorters who omitted the items in question change no camp" (
   expect camps_of(sortings + side_with(2, bystanders, [], edit rng)) == camps_of(sortings)
 }
 
-test "such sorters hide no camp, though an item of theirs wavers" (
+test "sorters who omitted the items in question hide no camp, though an item of theirs wavers" (
   bystanders: Bystanders,
   seed: Int,
 ) {

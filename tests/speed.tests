@@ -12,7 +12,7 @@ test "one run that lumps everything doesn't slow down the rest" {
   expect combine(runs).groups.size == item_count / 2
 }
 
-test "nor do a few large piles, whichever runs and items they have" {
+test "a few large piles don't slow down the rest, whichever runs and items they have" {
   large_piles = each(1, 3)
   is_scattered = each(false, true)
   var rng = random.new(1)
