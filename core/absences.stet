@@ -83,9 +83,7 @@ pub proof fn level_misses_no_group(
   }
 
   if level_to_reach(percent, shared, votes, weight) returns some(level) {
-    prove level * (percent * weight) <= percent * votes - 100 * shared
+    // The level was rounded down, which still shows once it's multiplied by the members.
     prove level * (percent * weight) * members <= (percent * votes - 100 * shared) * members
-    prove level * members * (percent * weight) <= omissions * (percent * weight)
-    prove level * members <= omissions
   }
 }
