@@ -207,7 +207,10 @@ fn Board.drop_hopeless(self, block: [Size], percent: Int, edit links: List<Link>
 fn Board.count_comparisons(edit self, block: [Size], edit links: [Link]) {
   if block is [item] and @panel.weights[item] == 1 {
     votes = @panel.votes_on(item)
-    for edit link in links { link.tally.compared = @comparisons(votes, link.group) }
+    for edit link in links {
+      link.tally.compared = comparisons(votes, @included_in(link.group))
+    }
+
     return
   }
 
@@ -224,8 +227,7 @@ fn Board.count_comparisons(edit self, block: [Size], edit links: [Link]) {
 }
 
 // Each vote on an item compares it with each member that the same sorting included.
-fn Board.comparisons(self, votes: [Vote], group: Size) -> Int {
-  included = @included_in(group)
+fn comparisons(votes: [Vote], included: [u32]) -> Int {
   votes.sum(vote => Int(included[vote.sorting]))
 }
 
@@ -235,7 +237,8 @@ fn Board.included_in(self, group: Size) -> [u32] { @included[group * @panel.sort
 // The link from a block that's off the board to a group that `links` didn't find, since the two
 // never shared a pile.
 pub fn Board.stranger_link(self, block: [Size], group: Size) -> Link {
-  compared = block.sum(item => @comparisons(@panel.votes_on(item), group))
+  included = @included_in(group)
+  compared = block.sum(item => comparisons(@panel.votes_on(item), included))
   Link { group, tally: Tally { compared } }
 }
 
